@@ -1,5 +1,6 @@
 // The clockwork: a branching train of wheels, and what a turn of the dial does to it.
 // Everything is counted in whole clicks, and clockwise is positive.
+import ./laws
 
 // A wheel has a curved slot, and in the slot rides a pin that's belted to the wheel's driver.
 pub data Wheel {
@@ -28,8 +29,13 @@ pub fn Train.is_aligned(self) -> Bool { @wheels.all(wheel => wheel.is_aligned())
 
 // The train after one turn of the dial, however long.
 pub fn Train.turned(self, clicks: Int) -> Train {
+  claim laws.is_turn(self, clicks, result)
+
   var wheels = List<Wheel>()
-  for wheel in @wheels {
+  for index, wheel in @wheels {
+    invariant wheels.size == index
+    invariant every done in 0..index { laws.obeys_pin(@wheels, clicks, wheels, done) }
+
     driver_travel = match wheel.driver {
       some(driver) => wheels[driver].position - @wheels[driver].position
       none => clicks
