@@ -16,6 +16,13 @@ pub spec fn pin_travel(before: [Wheel], clicks: Int, after: [Wheel], index: Int)
   if before[index].is_reversed { -driver_travel } else { driver_travel }
 }
 
+spec fn is_built_alike(a: Wheel, b: Wheel) -> Bool {
+  a.driver == b.driver
+    and a.is_reversed == b.is_reversed
+    and a.size == b.size
+    and a.slack == b.slack
+}
+
 // Each click of the pin either takes up slack or moves the wheel. The wheel only moves the way that
 // the pin is going, and only with the pin against that end of the slot.
 pub spec fn obeys_pin(before: [Wheel], clicks: Int, after: [Wheel], index: Int) -> Bool {
@@ -24,7 +31,7 @@ pub spec fn obeys_pin(before: [Wheel], clicks: Int, after: [Wheel], index: Int) 
   moved = travel(before, after, index)
   push = pin_travel(before, clicks, after, index)
 
-  now == Wheel { ..was, pin: now.pin, position: now.position }
+  is_built_alike(was, now)
     and push == now.pin - was.pin + moved
     and (if moved > 0 { push >= moved and now.pin == now.slack })
     and (if moved < 0 { push <= moved and now.pin == 0 })

@@ -1,0 +1,68 @@
+import ./samples { Sketch, fork, sketched }
+import ./train { Wheel }
+
+fn Attempt.turn(edit self, clicks: Int) {
+  for _ in 0..clicks.abs() { @click(direction_of(clicks)) }
+}
+
+fn Attempt.log(self) -> List<Int> { @turns.map(turn => turn.clicks) }
+
+fn started() -> Attempt { Attempt(fork().turned(1)) }
+
+test "only a change of direction counts, and the first turn isn't one" {
+  var attempt = started()
+  expect attempt.changes() == 0
+  attempt.turn(3)
+  attempt.turn(4)
+  expect attempt.changes() == 0
+  attempt.turn(-2)
+  attempt.turn(1)
+  expect attempt.log() == [7, -2, 1] and attempt.changes() == 2
+}
+
+test "the bar stays up while one notch is out, then drops and stops the dial" {
+  wheels: List<Wheel> = [
+    Wheel { size: 8, slack: 0, position: -2 },
+    Wheel { driver: 0, size: 12, slack: 9, position: -1 },
+  ]
+
+  var attempt = Attempt(Train { wheels })
+  attempt.turn(2)
+  expect attempt.train.wheels[0].is_aligned() and not attempt.is_open()
+  attempt.turn(20)
+  expect attempt.is_open() and attempt.log() == [10]
+  attempt.turn(-1)
+  attempt.undo_click()
+  attempt.undo_turn()
+  expect attempt.is_open() and attempt.log() == [10]
+}
+
+test "undoing a click isn't the same as turning back" {
+  var attempt = started()
+  attempt.turn(9)
+  attempt.undo_click()
+  expect attempt.log() == [8] and attempt.train == started().train.turned(8)
+}
+
+test "undoing a turn gives back its change of direction" {
+  var attempt = started()
+  attempt.turn(9)
+  attempt.turn(-4)
+  attempt.undo_turn()
+  expect attempt.changes() == 0 and attempt.train == started().train.turned(9)
+}
+
+test "undoing every click retraces every step" (sketch: Sketch, clicks: List<Direction>) {
+  var attempt = Attempt(sketched(sketch))
+  var earlier = List<Attempt>()
+  for direction in clicks {
+    earlier.push(attempt)
+    attempt.click(direction)
+    if attempt.is_open() { return }
+  }
+
+  for expected in earlier.reversed() {
+    attempt.undo_click()
+    expect attempt == expected
+  }
+}
