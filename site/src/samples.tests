@@ -1,4 +1,5 @@
 // Trains that several files' tests share.
+import ./attempt { Direction, direction_of }
 import ./train { Train, Wheel }
 
 // The dial drives A, and A drives B. B drives both C and, by a crossed belt, D.
@@ -31,6 +32,41 @@ pub fn sketched(sketch: Sketch) -> Train {
       position: part.position,
     })
   }
+
+  Train { wheels }
+}
+
+// A plain model of par. It tries every click from every state, and knows none of the solver's
+// shortcuts.
+pub fn fewest_changes(start: Train, heading: Direction?) -> Int? {
+  var waiting = Deque<(Train, Direction, Int)>()
+  var seen = Set<(List<(Int, Int)>, Direction)>()
+  for direction in Direction.all {
+    if heading is none or heading == direction { waiting.push_back((start, direction, 0)) }
+  }
+
+  while waiting.pop_front() is some((train, direction, changes)) {
+    if train.is_aligned() { return changes }
+    state = train.wheels.map(wheel => (wheel.position.floor_mod(wheel.size), wheel.pin))
+    if not seen.add((state, direction)) { continue }
+    waiting.push_front((train.turned(direction.step), direction, changes))
+    waiting.push_back((train, direction_of(-direction.step), changes + 1))
+  }
+
+  none
+}
+
+// The same train, with its notches cut so that these turns open it.
+pub fn opened_by(train: Train, turns: [Int]) -> Train {
+  var end = train
+  for clicks in turns { end = end.turned(clicks) }
+
+  wheels = List.filled_by(train.wheels.size, index => {
+    Wheel {
+      ..train.wheels[index],
+      position: train.wheels[index].position - end.wheels[index].position,
+    }
+  })
 
   Train { wheels }
 }
