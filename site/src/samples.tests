@@ -1,5 +1,6 @@
 // Trains that several files' tests share.
 import ./attempt { Direction, direction_of }
+import ./safe { Safe }
 import ./train { Train, Wheel }
 
 // The dial drives A, and A drives B. B drives both C and, by a crossed belt, D.
@@ -69,4 +70,18 @@ pub fn opened_by(train: Train, turns: [Int]) -> Train {
   })
 
   Train { wheels }
+}
+
+// What any safe needs if it's to be drawn, and to be a puzzle.
+pub fn expect_well_made(safe: Safe) {
+  expect safe.sockets.sorted() == List.filled_by(safe.sockets.size, socket => socket)
+  expect not safe.train.is_aligned()
+  for index, wheel in safe.train.wheels {
+    expect wheel.slack <= wheel.size - 3
+    expect safe.train.wheels.count(other => other.driver == some(index)) <= 2
+    match wheel.driver {
+      some(driver) => expect (safe.sockets[index] - safe.sockets[driver]).abs() <= 2
+      none => expect index == 0 and safe.sockets[index] % 2 == 1
+    }
+  }
 }

@@ -1,0 +1,19 @@
+import ./samples { expect_well_made, fewest_changes }
+import ./solver
+
+const pars = [0, 1, 2, 2, 2, 3, 1, 2, 3, 3, 4, 5]
+
+test "every showpiece is well made, and its par can be met but not beaten" {
+  for index, showpiece in Showpiece.all {
+    safe = showpiece.safe()
+    expect_well_made(safe)
+    expect solver.solve(safe.train)?.changes == pars[index]
+    expect fewest_changes(safe.train, none) == pars[index]
+  }
+}
+
+test "no fumbling can jam a showpiece" (showpiece: Showpiece, turns: List<i8>) {
+  var train = showpiece.safe().train
+  for clicks in turns { train = train.turned(Int(clicks) % 25) }
+  expect solver.solve(train) is not none
+}
