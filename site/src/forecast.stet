@@ -37,6 +37,11 @@ pub fn outlooks(train: Train) -> List<Outlook> {
   found
 }
 
+// A turn that's any longer than this moves every wheel.
+pub fn longest_slack(train: Train) -> Int {
+  outlooks(train).map(outlook => outlook.total_slack()).max() else 0
+}
+
 // The turns of up to `span` clicks, either way, that leave a wheel's notch under the bar.
 pub fn landings(wheel: Wheel, outlook: Outlook, span: Size) -> List<Int> {
   claim every clicks: Int {

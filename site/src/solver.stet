@@ -27,7 +27,7 @@ pub fn solve(train: Train, heading: Direction? = none) -> Plan? {
 data Route { train: Train, turns: List<Int> }
 
 fn search(start: Train, opening: Direction) -> List<Int>? {
-  longest_swing = forecast.outlooks(start).map(outlook => outlook.total_slack()).max() else 0
+  longest_swing = forecast.longest_slack(start)
   var routes = Deque<Route>()
   var seen = Set<List<Int>>()
   for length in 1..=longest_swing + common_lap(start) {
