@@ -1,19 +1,21 @@
 // Draws the glass case, with the clockwork inside it and the dial on its face.
 import ./clockwork { Clockwork }
+import ./dial { DialControls }
 import ./game
 import ./layout { degrees, polar }
 
 pub view Case() {
   width = layout.width(game.safe)
-  dial = layout.dial_center(game.safe)
+  hub = layout.dial_center(game.safe)
 
   <div class="case" style.--shape={width / layout.height}>
     <svg viewBox="0 0 {width} {layout.height}" role="group" aria-label="The safe">
       <Paints/>
       <Pane width={width}/>
       <Clockwork safe={game.safe} dial_position={game.dial_position} is_open={game.is_open}/>
-      <g transform="translate({dial.x} {dial.y})"><DialFace position={game.dial_position}/></g>
+      <g transform="translate({hub.x} {hub.y})"><DialFace position={game.dial_position}/></g>
     </svg>
+    if not game.is_open { <DialControls/> }
   </div>
 }
 

@@ -1,0 +1,51 @@
+// The controls that lie over the picture: a handle on the dial, and a button on each side of it.
+import icons { Icon }
+import ./attempt { Direction }
+import ./game
+import ./grip { Grip }
+import ./layout { Point }
+
+fn hand_at(event: PointerEvent) -> Point {
+  Point { x: 2.0 * event.x / event.width - 1.0, y: 2.0 * event.y / event.height - 1.0 }
+}
+
+pub view DialControls() {
+  var grip: Grip? = none
+
+  fn take_hold(event: PointerEvent) {
+    if event.button == 0 and @grip is none { @grip = Grip(event.id, hand_at(event)) }
+  }
+
+  fn follow(event: PointerEvent) {
+    if edit @grip is some(held) and held.pointer == event.id {
+      game.turn(held.move_to(hand_at(event)))
+    }
+  }
+
+  fn let_go(event: PointerEvent) {
+    if @grip?.pointer == event.id { @grip = none }
+  }
+
+  <div
+    class="dial-controls"
+    style.top="{100.0 * layout.dial_center(game.safe).y / layout.height}%"
+    style.--dial-width="{200.0 * layout.dial_radius / layout.width(game.safe)}%"
+  >
+    <ClickButton direction={:counterclockwise}/>
+    <div
+      class="handle"
+      class.held={@grip is not none}
+      on.pointerdown={take_hold(event)}
+      on.pointermove={follow(event)}
+      on.pointerup={let_go(event)}
+      on.pointercancel={let_go(event)}
+    ></div>
+    <ClickButton direction={:clockwise}/>
+  </div>
+}
+
+view ClickButton(direction: Direction) {
+  <button aria-label="One click {direction.label}" on.click={game.turn(direction.step)}>
+    <Icon name={if direction == :clockwise { icons.rotate_cw } else { icons.rotate_ccw }}/>
+  </button>
+}
