@@ -10,14 +10,19 @@
   --gold: #e9bb58;
   --gold-light: #ffe9a8;
   --gold-dark: #7a5413;
+  --mist: #b4c3de;
+  --hairline: #a9dcff2e;
   --click-time: 110ms;
-  --case-height: max(30rem, 100dvh - 9.5rem);
+  --case-height: max(26rem, 100svh - 5.25rem);
 }
 
 body {
   min-height: 100dvh;
   background: radial-gradient(120% 90% at 30% 25%, #182a52, var(--night) 65%, #060a18) var(--night);
 }
+
+:where(button, .button):not(.primary, .ghost) { border: 1px solid var(--hairline); background: #a9dcff14 }
+:where(button, .button):not(.primary, :disabled):hover { background: #a9dcff2b }
 
 /* The dial's color comes first, and then one for each wheel. */
 .tint-0 { --tint: var(--gold) }

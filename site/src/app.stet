@@ -1,8 +1,19 @@
+// The page's frame: the safe on one side, and the bench on the other.
+import ./bench { Briefing, Score, Tools, TurnLog }
 import ./case { Case }
+import ./keys
 
 view Page() {
-  <main>
-    <h1>"The Glass Clockwork Safe"</h1>
-    <Case/>
-  </main>
+  <div class="page" on.keydown={keys.press(event)}>
+    <header><h1>"The Glass Clockwork Safe"</h1></header>
+    <main>
+      <Briefing/>
+      <div class="stage"><Case/></div>
+      <div class="bench">
+        <Score/>
+        <TurnLog/>
+        <Tools/>
+      </div>
+    </main>
+  </div>
 }

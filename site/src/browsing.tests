@@ -20,3 +20,12 @@ pub fn notch_angles(tab: BrowserTab) -> List<Int> {
 }
 
 pub fn is_bar_down(tab: BrowserTab) -> Bool { tab.count(css(".bar.down")) == 1 }
+
+// The changes of direction, par and the notches that are set.
+pub fn score(tab: BrowserTab) -> List<Text> { tab.texts(css(".score dd")) }
+
+pub fn logged_turns(tab: BrowserTab) -> List<Text> {
+  List.filled_by(tab.count(css(".turn-log li")), index => {
+    tab.attribute(css(".turn-log li:nth-child({index + 1})"), "aria-label") else ""
+  })
+}

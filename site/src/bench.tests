@@ -1,0 +1,45 @@
+import test_tabs { css, open_tab }
+import ./browsing { logged_turns, notch_angles, score, turn }
+
+with test_tabs
+
+test "the score counts changes of direction, and not clicks or turns" {
+  tab = open_tab("/")
+  expect score(tab) == ["0", "0", "0 of 3"]
+  turn(tab, 4)
+  expect score(tab) == ["0", "0", "0 of 3"] and tab.count(css(".over-par")) == 0
+  turn(tab, -7)
+  turn(tab, 1)
+  expect score(tab) == ["2", "0", "1 of 3"] and tab.count(css(".over-par")) == 1
+  expect tab.texts(css(".turn-log li")) == ["4", "7", "1"]
+  expect logged_turns(tab)
+    == ["4 clicks clockwise", "7 clicks counterclockwise", "1 click clockwise"]
+}
+
+test "a click, a turn or the whole attempt can be taken back" {
+  tab = open_tab("/")
+  expect ["Undo click", "Undo turn", "Start over"].all(tool => tab.is_disabled(tool))
+  turn(tab, 6)
+  tab.click("Undo click")
+  expect logged_turns(tab) == ["5 clicks clockwise"] and notch_angles(tab) == [210, 210, 210]
+  turn(tab, -5)
+  tab.click("Undo turn")
+  expect score(tab)[0] == "0" and notch_angles(tab) == [210, 210, 210]
+  tab.click("Start over")
+  expect logged_turns(tab).is_empty() and notch_angles(tab) == [60, 120, 180]
+}
+
+test "the keys do the same, and a held arrow keeps turning" {
+  tab = open_tab("/")
+  tab.key_down("right")
+  for _ in 0..3 { tab.key_repeat("right") }
+  tab.key_up("right")
+  tab.press("backspace")
+  tab.press("left")
+  tab.press("left")
+  expect logged_turns(tab) == ["3 clicks clockwise", "2 clicks counterclockwise"]
+  tab.press("z")
+  expect logged_turns(tab) == ["3 clicks clockwise"]
+  tab.press("r")
+  expect logged_turns(tab).is_empty()
+}
