@@ -2,6 +2,7 @@
 import ./bench { Briefing, Score, Tools, TurnLog }
 import ./case { Case }
 import ./keys
+import ./planner { Planner }
 
 view Page() {
   <div class="page" on.keydown={keys.press(event)}>
@@ -11,8 +12,9 @@ view Page() {
       <div class="stage"><Case/></div>
       <div class="bench">
         <Score/>
-        <TurnLog/>
+        <Planner/>
         <Tools/>
+        <TurnLog/>
       </div>
     </main>
   </div>

@@ -67,6 +67,12 @@ pub fn Attempt.click(edit self, direction: Direction) {
   @train = next
 }
 
+// A long turn is made click by click, so the bar can't be carried past the moment when it would
+// drop.
+pub fn Attempt.turn(edit self, clicks: Int) {
+  for _ in 0..clicks.abs() { @click(direction_of(clicks)) }
+}
+
 pub fn Attempt.can_undo(self) -> Bool { not @turns.is_empty() and not @is_open() }
 
 pub fn Attempt.undo_turn(edit self) {

@@ -1,10 +1,6 @@
 import ./samples { Sketch, fork, sketched }
 import ./train { Wheel }
 
-fn Attempt.turn(edit self, clicks: Int) {
-  for _ in 0..clicks.abs() { @click(direction_of(clicks)) }
-}
-
 fn Attempt.log(self) -> List<Int> { @turns.map(turn => turn.clicks) }
 
 fn started() -> Attempt { Attempt(fork().turned(1)) }

@@ -1,8 +1,9 @@
 // Draws the glass case, with the clockwork inside it and the dial on its face.
-import ./clockwork { Clockwork }
+import ./clockwork { Clockwork, Ghosts }
 import ./dial { DialControls }
 import ./game
 import ./layout { degrees, polar }
+import ./safe { Safe }
 
 pub view Case() {
   width = layout.width(game.safe)
@@ -13,6 +14,7 @@ pub view Case() {
       <Paints/>
       <Pane width={width}/>
       <Clockwork safe={game.safe} dial_position={game.dial_position} is_open={game.is_open}/>
+      if game.preview is some(after) { <Ghosts safe={Safe { ..game.safe, train: after.train }}/> }
       <g transform="translate({hub.x} {hub.y})"><DialFace position={game.dial_position}/></g>
     </svg>
     if not game.is_open { <DialControls/> }

@@ -27,3 +27,6 @@
 .finger { fill: url(#gold-across) }
 .lamp { fill: #3a2a0c; stroke: var(--gold-dark); stroke-width: 2 }
 .lamp.lit { fill: var(--tint); stroke: white; filter: drop-shadow(0 0 9px var(--tint)) }
+
+.ghost-notch { fill: var(--tint); stroke: white; stroke-width: 2.5; stroke-dasharray: 4 4; filter: drop-shadow(0 0 8px var(--tint)) }
+.ghost-notch.landed { --tint: var(--gold); stroke-dasharray: none }

@@ -104,3 +104,16 @@ view Bar(safe: Safe, is_down: Bool) {
     }
   </g>
 }
+
+// Marks where each notch would be after the turn that the player is thinking of.
+pub view Ghosts(safe: Safe) {
+  for index, wheel in safe.train.wheels key index {
+    center = layout.center(safe, index)
+    <path
+      class="ghost-notch tint-{index + 1}"
+      class.landed={wheel.is_aligned()}
+      transform="translate({center.x} {center.y}) rotate({degrees(wheel.position, wheel.size)})"
+      d={outlines.notch(wheel)}
+    />
+  }
+}

@@ -13,7 +13,9 @@ pub view DialControls() {
   var grip: Grip? = none
 
   fn take_hold(event: PointerEvent) {
-    if event.button == 0 and @grip is none { @grip = Grip(event.id, hand_at(event)) }
+    if event.button != 0 or @grip is not none { return }
+    game.catch_dial()
+    @grip = Grip(event.id, hand_at(event))
   }
 
   fn follow(event: PointerEvent) {

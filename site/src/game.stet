@@ -4,6 +4,9 @@ import ./safe { Safe }
 import ./showpieces { Showpiece }
 import ./solver
 
+const click_time = 65ms
+const settling_time = 250ms
+
 pub var showpiece = Showpiece.music_box
 live as_made = @showpiece.safe()
 pub var attempt = Attempt(@as_made.train)
@@ -13,12 +16,54 @@ pub live safe = Safe { ..@as_made, train: @attempt.train }
 pub live is_open = @attempt.is_open()
 pub live dial_position = @attempt.turns.sum(turn => turn.clicks)
 
-pub fn turn(clicks: Int) {
-  for _ in 0..clicks.abs() { @attempt.click(direction_of(clicks)) }
+// The turn that the player is pointing at on the forecast, and where it would lead.
+pub var aim: Int? = none
+pub live preview = if @aim is some(clicks) { some(after_turn(clicks)) } else { none }
+
+fn after_turn(clicks: Int) -> Attempt {
+  var trial = @attempt
+  trial.turn(clicks)
+  trial
 }
 
-pub fn undo_click() { @attempt.undo_click() }
+pub fn aim_at(clicks: Int?) { @aim = if wind.running or clicks == 0 { none } else { clicks } }
 
-pub fn undo_turn() { @attempt.undo_turn() }
+// Plays out a long turn, slowly enough to watch.
+pub action wind(clicks: Int) {
+  skip if running
 
-pub fn start_over() { @attempt = Attempt(@as_made.train) }
+  @aim = none
+  for _ in 0..clicks.abs() {
+    @attempt.turn(direction_of(clicks).step)
+    await sleep(click_time)
+  }
+
+  // This keeps a double click from making the turn twice.
+  await sleep(settling_time)
+}
+
+// Anything else that the player does catches the dial, and ends a long turn where it is.
+pub fn catch_dial() {
+  wind.stop()
+  @aim = none
+}
+
+pub fn turn(clicks: Int) {
+  catch_dial()
+  @attempt.turn(clicks)
+}
+
+pub fn undo_click() {
+  catch_dial()
+  @attempt.undo_click()
+}
+
+pub fn undo_turn() {
+  catch_dial()
+  @attempt.undo_turn()
+}
+
+pub fn start_over() {
+  catch_dial()
+  @attempt = Attempt(@as_made.train)
+}

@@ -1,5 +1,6 @@
 // How the page puts the clockwork into words.
-import ./attempt { direction_of }
+import ./attempt { Attempt, direction_of }
+import ./chart { Row }
 import ./train { Wheel }
 
 const letters = ["A", "B", "C", "D", "E", "F", "G"]
@@ -15,4 +16,29 @@ pub fn notch(wheel: Wheel) -> Text {
   if wheel.is_aligned() { return "under the bar" }
   past = wheel.position.floor_mod(wheel.size)
   "{turn(if 2 * past <= wheel.size { past } else { past - wheel.size })} of the bar"
+}
+
+fn listed(items: [Text]) -> Text {
+  last = items.last() else return "nothing"
+  if items.size == 1 { last } else { "{items[..items.size - 1].join(", ")} and {last}" }
+}
+
+// One row of the forecast, for someone who can't see it.
+pub fn outlook(row: Row) -> Text {
+  (from, to) = (row.outlook.rest_from, row.outlook.rest_to)
+  landings = row.landings.filter(clicks => clicks < from or clicks > to)
+  "Wheel {letter(row.index)} {if row.is_aligned { "is set, and " } else { "" }}"
+    + "rests for {-from} counterclockwise and {to} clockwise. "
+    + "Turns that set it: {listed(landings.map(clicks => turn(clicks)))}."
+}
+
+pub fn outcome(before: Attempt, clicks: Int, after: Attempt) -> Text {
+  cost = if after.changes() > before.changes() { " It’s a change of direction." } else { "" }
+  if after.is_open() { return "Turning {turn(clicks)} opens the safe.{cost}" }
+  var set = List<Text>()
+  for index, wheel in after.train.wheels {
+    if wheel.is_aligned() { set.push(letter(index)) }
+  }
+
+  "Turning {turn(clicks)} leaves {listed(set)} set.{cost}"
 }

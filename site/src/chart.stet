@@ -1,0 +1,45 @@
+// The forecast as a chart: a row for each wheel, and a column for each turn that could come next.
+import ./forecast { Outlook }
+import ./train { Train }
+
+const widest_span = 30
+
+pub data Row { key index: Size, outlook: Outlook, is_aligned: Bool, landings: List<Int> }
+
+// The columns run from `-span` to `span` clicks.
+pub data Chart { span: Size, rows: List<Row> }
+
+pub fn Chart.new(train: Train) -> Chart {
+  span = span_for(train)
+  var rows = List<Row>()
+  for index, outlook in forecast.outlooks(train) {
+    wheel = train.wheels[index]
+    landings = forecast.landings(wheel, outlook, span)
+    rows.push(Row { index, outlook, is_aligned: wheel.is_aligned(), landings })
+  }
+
+  // The wheel that's hardest to reach is the one to set first, so it goes at the top.
+  rows.sort_by(row => -row.outlook.total_slack())
+  Chart { span, rows }
+}
+
+// Wheels of different sizes take longer to repeat, so there's more worth seeing.
+fn span_for(train: Train) -> Size {
+  size = train.wheels[0].size
+  lap = if train.wheels.all(wheel => wheel.size == size) { size } else { 24 }
+  min(forecast.longest_slack(train) + lap, widest_span)
+}
+
+// How far across the chart a turn's column is, from 0 to 100.
+pub fn Chart.percent(self, clicks: Int) -> F64 { 50.0 + 50.0 * F64(clicks) / F64(@span + 1) }
+
+// The turn that a pointer means. `across` and `down` are shares of the chart's size, and a landing
+// in the pointer's row wins if it's within `snap` of the chart's width.
+pub fn Chart.turn_at(self, across: F64, down: F64, snap: F64) -> Int {
+  columns = 2.0 * F64(@span + 1)
+  exact = (across - 0.5) * columns
+  row = @rows[(down * F64(@rows.size)).to_int_clamped(0, @rows.size - 1)]
+  nearest = row.landings.min_by(clicks => (F64(clicks) - exact).abs())
+  if nearest is some(clicks) and (F64(clicks) - exact).abs() <= snap * columns { return clicks }
+  exact.round().to_int_clamped(-@span, @span)
+}

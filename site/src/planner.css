@@ -1,0 +1,25 @@
+.planner { padding: 0.6rem 0.6rem 0.5rem 1.9rem; border: 1px solid var(--hairline); border-radius: 14px; background: #060c1c99; direction: ltr; user-select: none }
+.ways { display: grid; grid-template-columns: 1fr auto 1fr; align-items: baseline; margin-bottom: 0.3rem; color: var(--mist); font-size: 0.75rem }
+.ways :last-child { text-align: end }
+h3 { color: var(--gold-light); font-size: 1.05rem; font-weight: 500 }
+
+.plot { position: relative; cursor: pointer; touch-action: pan-y }
+svg { display: block; width: 100%; overflow: visible; pointer-events: none }
+
+.lane { position: relative; height: 1.65rem }
+.lane text { fill: var(--tint); font: bold 0.95rem var(--font-heading); text-anchor: middle; dominant-baseline: central }
+.track { stroke: var(--tint); opacity: 0.28 }
+.rest { stroke: var(--tint); stroke-width: 10; stroke-linecap: round; opacity: 0.3 }
+.aligned .rest { stroke: var(--gold); opacity: 1 }
+circle { fill: var(--tint) }
+.aimed { stroke: white; stroke-width: 3; filter: drop-shadow(0 0 6px var(--tint)) }
+
+.needle { position: absolute; inset-block: 0; width: 2px; translate: -50%; pointer-events: none }
+.now { background: #ffffff47 }
+.aim { background: white }
+
+.ruler { height: 1.4rem }
+.ruler line { stroke: var(--mist); opacity: 0.55 }
+.ruler text { fill: var(--mist); font-size: 0.7rem; text-anchor: middle }
+
+.caption { display: grid; place-content: center; min-height: 2.5rem; margin-inline-start: -1.3rem; color: var(--mist); font-size: 0.82rem; line-height: 1.35; text-align: center }

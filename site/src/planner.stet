@@ -1,0 +1,97 @@
+// Draws the forecast chart, on which a long turn can be tried out and then made.
+import ./chart { Chart, Row }
+import ./game
+import ./words
+
+// How near a landing has to be to catch the pointer, in pixels.
+const mouse_snap = 6.0
+const finger_snap = 14.0
+
+live chart = Chart(game.attempt.train)
+
+fn aim(event: PointerEvent) {
+  is_inside = 0.0 <= event.x <= event.width and 0.0 <= event.y <= event.height
+  if not is_inside { return game.aim_at(none) }
+  snap = (if event.touch { finger_snap } else { mouse_snap }) / event.width
+  game.aim_at(@chart.turn_at(event.x / event.width, event.y / event.height, snap))
+}
+
+pub view Planner() {
+  // The pointer that went down on the chart. Letting it go makes the turn.
+  var pressed_by: Int? = none
+
+  fn release(event: PointerEvent) {
+    if @pressed_by != event.id { return }
+    @pressed_by = none
+    if game.aim is some(clicks) { game.wind(clicks) }
+  }
+
+  <section class="planner" aria-label="Forecast">
+    <div class="ways" aria-hidden="true">
+      <span>"← counterclockwise"</span><h3>"Forecast"</h3><span>"clockwise →"</span>
+    </div>
+    <div
+      class="plot"
+      on.pointerdown={
+        if event.button == 0 and not game.wind.running {
+          @pressed_by = event.id
+          aim(event)
+        }
+      }
+      on.pointermove={aim(event)}
+      on.pointerup={release(event)}
+      on.pointerleave={game.aim_at(none)}
+      on.pointercancel={
+        @pressed_by = none
+        game.aim_at(none)
+      }
+    >
+      <div class="needle now" style.left="50%"></div>
+      for row in @chart.rows { <Lane row={row}/> }
+      if game.aim is some(clicks) {
+        <div class="needle aim" style.left="{@chart.percent(clicks)}%"></div>
+      }
+    </div>
+    <Ruler/>
+    <Caption/>
+  </section>
+}
+
+view Lane(row: Row) {
+  (from, to) = (row.outlook.rest_from, row.outlook.rest_to)
+
+  <svg
+    class="lane tint-{row.index + 1}"
+    class.aligned={row.is_aligned}
+    role="img"
+    aria-label={words.outlook(row)}
+  >
+    <text x="-14" y="50%">{words.letter(row.index)}</text>
+    <line class="track" x1="0" x2="100%" y1="50%" y2="50%"/>
+    <line class="rest" x1="{@chart.percent(from)}%" x2="{@chart.percent(to)}%" y1="50%" y2="50%"/>
+    for clicks in row.landings if clicks < from or clicks > to {
+      <circle class.aimed={game.aim == clicks} cx="{@chart.percent(clicks)}%" cy="50%" r="5"/>
+    }
+  </svg>
+}
+
+view Ruler() {
+  <svg class="ruler" aria-hidden="true">
+    for clicks in -@chart.span..=@chart.span {
+      x = "{@chart.percent(clicks)}%"
+      <line x1={x} x2={x} y2={if clicks % 5 == 0 { 7 } else { 3 }}/>
+      if clicks % 5 == 0 { <text x={x} y="19">"{clicks.abs()}"</text> }
+    }
+  </svg>
+}
+
+view Caption() {
+  <p class="caption">
+    if game.aim is some(clicks) and game.preview is some(after) {
+      {words.outcome(game.attempt, clicks, after)}
+    } else {
+      "A dot is a turn that sets that wheel’s notch. Inside its band, the wheel stays still. "
+      "Pick any turn here to make it."
+    }
+  </p>
+}

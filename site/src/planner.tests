@@ -1,0 +1,125 @@
+import test_tabs { BrowserTab, css, open_blank_tab, open_tab, wait }
+import ./browsing { is_bar_down, logged_turns, notch_angles, turn }
+
+with test_tabs
+
+// The first safe's chart runs to 19 clicks each way, with half a column of margin.
+const columns = 40.0
+
+fn column_x(tab: BrowserTab, clicks: Int) -> F64 {
+  tab.bounding_box(css(".plot")).width * (0.5 + F64(clicks) / columns)
+}
+
+fn point_at_turn(tab: BrowserTab, clicks: Int) {
+  tab.point_at(css(".plot"), column_x(tab, clicks), 10.0)
+}
+
+fn pick_turn(tab: BrowserTab, clicks: Int) {
+  point_at_turn(tab, clicks)
+  tab.pointer_down()
+  tab.pointer_up()
+}
+
+fn drawn_turn(tab: BrowserTab, selector: Str, attribute: Str) -> Int {
+  text = tab.attribute(css(selector), attribute) else ""
+  percent = text.replace("%", "").to_float() else panic("it isn't a percentage")
+  ((percent / 100.0 - 0.5) * columns).round().to_int_clamped()
+}
+
+// The ends of a wheel's band, and then its dots.
+fn lane(tab: BrowserTab, number: Int) -> (Int, Int, List<Int>) {
+  row = ".lane.tint-{number}"
+  dots = List.filled_by(
+    tab.count(css("{row} circle")),
+    at => drawn_turn(tab, "{row} circle:nth-of-type({at + 1})", "cx"),
+  )
+  (drawn_turn(tab, "{row} .rest", "x1"), drawn_turn(tab, "{row} .rest", "x2"), dots)
+}
+
+fn caption(tab: BrowserTab) -> Text { tab.texts(css(".caption"))[0] }
+
+test "the chart draws each wheel's band and dots, and follows the dial" {
+  tab = open_tab("/")
+  expect tab.texts(css(".lane text")) == ["C", "B", "A"]
+  expect lane(tab, 1) == (0, 0, [-14, -2, 10])
+  expect lane(tab, 2) == (-1, 2, [-17, -5, 10])
+  expect lane(tab, 3) == (-3, 4, [-9, 10])
+  turn(tab, -9)
+  expect lane(tab, 3) == (0, 7, [-12, 19])
+  expect tab.texts(css(".lane.aligned text")) == ["C"]
+  expect tab.name_of(css(".lane.tint-3"))
+    == "Wheel C is set, and rests for 0 counterclockwise and 7 clockwise. "
+      + "Turns that set it: 12 clicks counterclockwise and 19 clicks clockwise."
+}
+
+test "pointing at a turn previews it, and moves nothing" {
+  tab = open_tab("/")
+  point_at_turn(tab, -5)
+  expect caption(tab) == "Turning 5 clicks counterclockwise leaves B set."
+  expect tab.count(css(".ghost-notch")) == 3 and tab.count(css(".landed.tint-2")) == 1
+  expect (tab.attribute(css(".ghost-notch.tint-3"), "transform") else "").contains("rotate(120")
+  expect notch_angles(tab) == [60, 120, 180]
+  turn(tab, -1)
+  expect tab.count(css(".ghost-notch")) == 0
+  point_at_turn(tab, 11)
+  expect caption(tab) == "Turning 11 clicks clockwise opens the safe. It’s a change of direction."
+}
+
+test "a long turn ends just where its single clicks do" {
+  tab = open_tab("/")
+  pick_turn(tab, -13)
+  wait(2s)
+  expect logged_turns(tab) == ["13 clicks counterclockwise"] and notch_angles(tab) == [30, 120, 240]
+  tab.click("Start over")
+  turn(tab, -13)
+  expect notch_angles(tab) == [30, 120, 240]
+}
+
+test "a long turn stops when the bar drops" {
+  tab = open_tab("/")
+  pick_turn(tab, 17)
+  wait(2s)
+  expect is_bar_down(tab) and logged_turns(tab) == ["10 clicks clockwise"]
+}
+
+test "a double click makes one turn" {
+  tab = open_tab("/")
+  pick_turn(tab, 1)
+  wait(150ms)
+  pick_turn(tab, 1)
+  wait(2s)
+  expect logged_turns(tab) == ["1 click clockwise"]
+}
+
+test "starting over in the middle of a long turn leaves none of it to come" {
+  tab = open_tab("/")
+  pick_turn(tab, -18)
+  wait(300ms)
+  tab.click("Start over")
+  wait(2s)
+  expect logged_turns(tab).is_empty()
+}
+
+test "letting go outside the chart makes no turn" {
+  tab = open_tab("/")
+  point_at_turn(tab, 5)
+  tab.pointer_down()
+  tab.point_at(css(".caption"), 50.0, 10.0)
+  tab.pointer_up()
+  wait(2s)
+  expect logged_turns(tab).is_empty()
+}
+
+test "a finger slides to aim and lifts to turn, unless the touch is canceled" {
+  tab = open_blank_tab()
+  tab.add_touch_screen()
+  tab.visit("/")
+  tab.finger_down(css(".plot"), column_x(tab, 5), 10.0)
+  tab.cancel_touch()
+  expect tab.count(css(".ghost-notch")) == 0
+  tab.finger_down(css(".plot"), column_x(tab, 5), 10.0)
+  tab.finger_move(css(".plot"), column_x(tab, -9), 10.0)
+  tab.finger_up()
+  wait(2s)
+  expect logged_turns(tab) == ["9 clicks counterclockwise"]
+}
