@@ -21,8 +21,10 @@ body {
   background: radial-gradient(120% 90% at 30% 25%, #182a52, var(--night) 65%, #060a18) var(--night);
 }
 
-:where(button, .button):not(.primary, .ghost) { border: 1px solid var(--hairline); background: #a9dcff14 }
-:where(button, .button):not(.primary, :disabled):hover { background: #a9dcff2b }
+h1, h2, h3 { margin: 0; font-family: var(--font-heading); font-weight: 500; letter-spacing: normal }
+
+:where(button, .button):where(:not(.primary, .ghost)) { border: 1px solid var(--hairline); background: #a9dcff14 }
+:where(button, .button):where(:not(.primary, :disabled):hover) { background: #a9dcff2b }
 
 /* The dial's color comes first, and then one for each wheel. */
 .tint-0 { --tint: var(--gold) }

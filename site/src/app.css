@@ -1,7 +1,7 @@
 .page { max-width: 100rem; margin-inline: auto; padding: 0 clamp(0.75rem, 2.5vw, 2rem) 1.25rem; outline: none }
 
 header { display: flex; gap: 0.25rem; align-items: center; min-height: 3.75rem }
-h1 { margin-inline-end: auto; color: var(--gold-light); font-size: clamp(1rem, 4.2vw, 1.4rem); font-weight: 500; letter-spacing: 0.02em }
+h1 { margin-inline-end: auto; color: var(--gold-light); font-size: clamp(1rem, 4.2vw, 1.4rem); letter-spacing: 0.02em }
 
 main { display: grid; grid-template-columns: minmax(0, 1fr); gap: 0.9rem; max-width: 40rem; margin-inline: auto }
 .bench { display: grid; grid-template-columns: minmax(0, 1fr); gap: 0.8rem; align-content: start }

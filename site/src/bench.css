@@ -1,6 +1,6 @@
 .briefing { display: grid; gap: 0.3rem }
 .eyebrow { color: var(--gold); font-size: 0.75rem; letter-spacing: 0.16em; text-transform: uppercase }
-h2 { font-size: 2rem; font-weight: 500; line-height: 1.15 }
+h2 { font-size: 2rem; line-height: 1.15 }
 .lesson { color: var(--mist); font-size: 0.98rem; line-height: 1.45 }
 
 .score { display: grid; grid-template-columns: 1.4fr 0.7fr 1.1fr; gap: 0; margin: 0; padding-block: 0.55rem; border-block: 1px solid var(--hairline) }

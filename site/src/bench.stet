@@ -1,14 +1,16 @@
 // What goes beside the safe: its name, the score, the log of turns and the tools.
 import icons { Icon }
 import ./game
-import ./showpieces { Showpiece }
 import ./words
 
 pub view Briefing() {
   <hgroup class="briefing">
-    <p class="eyebrow">"Safe {Int(game.showpiece) + 1} of {Showpiece.all.size}"</p>
-    <h2>{game.showpiece.title}</h2>
-    <p class="lesson">{game.showpiece.lesson()}</p>
+    <p class="eyebrow">{game.choice.shelf()}</p>
+    <h2>{game.choice.title()}</h2>
+    <p class="lesson">{game.choice.lesson()}</p>
+    if game.is_address_unknown {
+      <p class="warning" role="alert">"There’s no safe at that address, so here’s another."</p>
+    }
   </hgroup>
 }
 

@@ -1,4 +1,4 @@
-import test_tabs { css, open_tab }
+import test_tabs { BrowserTab, css, open_tab }
 import ./browsing { angle, is_bar_down, notch_angles, turn }
 
 with test_tabs
@@ -39,4 +39,24 @@ test "a lamp lights for each aligned wheel, and the bar waits for them all" {
   turn(tab, 1)
   expect notch_angles(tab) == [0, 0, 0] and tab.count(css(".lamp.lit")) == 3
   expect is_bar_down(tab)
+}
+
+test "a crossed belt is drawn crossed, and its wheel turns against the dial" {
+  tab = open_tab("/?safe=looking_glass")
+  turn(tab, 3)
+  expect notch_angles(tab) == [210, 240, 210]
+
+  // An open belt goes clockwise round both of its pulleys, and a crossed one round only the first.
+  expect belt_sweeps(tab, 1) == ["0", "1"] and belt_sweeps(tab, 2) == ["1", "1"]
+}
+
+fn belt_sweeps(tab: BrowserTab, tint: Int) -> List<Text> {
+  path = tab.attribute(css(".belt.tint-{tint} .cord"), "d") else ""
+  path.split('A').list()[1..].map(arc => Text(arc.words().list()[4]))
+}
+
+test "a wheel's click is its own share of a lap" {
+  tab = open_tab("/?safe=orrery")
+  turn(tab, 2)
+  expect notch_angles(tab) == [150, 90, 135]
 }

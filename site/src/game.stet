@@ -1,5 +1,7 @@
 // The safe that's on the bench, and everything that the player can do to it.
+import router
 import ./attempt { Attempt, direction_of }
+import ./choice { Choice }
 import ./safe { Safe }
 import ./showpieces { Showpiece }
 import ./solver
@@ -7,14 +9,28 @@ import ./solver
 const click_time = 65ms
 const settling_time = 250ms
 
-pub var showpiece = Showpiece.music_box
-live as_made = @showpiece.safe()
+live address = router.query("safe")
+
+pub var choice = requested()
+live as_made = @choice.safe()
 pub var attempt = Attempt(@as_made.train)
 
 pub live par = solver.solve(@as_made.train)?.changes else panic("every safe can be opened")
 pub live safe = Safe { ..@as_made, train: @attempt.train }
 pub live is_open = @attempt.is_open()
 pub live dial_position = @attempt.turns.sum(turn => turn.clicks)
+
+pub live is_address_unknown = @address is some(code) and Choice.parse(code) is none
+
+fn requested() -> Choice { Choice.parse(@address else "") else :showpiece(Showpiece.music_box) }
+
+task follow_address {
+  restart on @address
+
+  if requested() == @choice { return }
+  @choice = requested()
+  start_over()
+}
 
 // The turn that the player is pointing at on the forecast, and where it would lead.
 pub var aim: Int? = none

@@ -1,7 +1,7 @@
 .planner { padding: 0.6rem 0.6rem 0.5rem 1.9rem; border: 1px solid var(--hairline); border-radius: 14px; background: #060c1c99; direction: ltr; user-select: none }
 .ways { display: grid; grid-template-columns: 1fr auto 1fr; align-items: baseline; margin-bottom: 0.3rem; color: var(--mist); font-size: 0.75rem }
 .ways :last-child { text-align: end }
-h3 { color: var(--gold-light); font-size: 1.05rem; font-weight: 500 }
+h3 { color: var(--gold-light); font-size: 1.05rem }
 
 .plot { position: relative; cursor: pointer; touch-action: pan-y }
 svg { display: block; width: 100%; overflow: visible; pointer-events: none }

@@ -13,8 +13,8 @@ pub table Showpiece | title: Str           | treasure: Str {
   sleeping_cat      | "The Sleeping Cat"   | "one of nine lives"
   sea_chest         | "The Sea Chest"      | "a shell that holds the tide"
   clock_tower       | "The Clock Tower"    | "a lost hour"
-  dragons_purse     | "The Dragon's Purse" | "a stone of frozen fire"
-  queens_vault      | "The Queen's Vault"  | "the glass crown"
+  dragons_purse     | "The Dragon’s Purse" | "a stone of frozen fire"
+  queens_vault      | "The Queen’s Vault"  | "the glass crown"
 }
 
 pub fn Showpiece.next(self) -> Showpiece? { Showpiece.all.get(Int(self) + 1) }
@@ -35,7 +35,7 @@ pub fn Showpiece.lesson(self) -> Str {
       "Look for a turn that sets one wheel and leaves the next just a little past its mark."
     :dragons_purse => "Seven wheels in five turns, so some turns have to do double duty."
     :queens_vault =>
-      "The glassmaker's masterpiece. There's nothing hidden, and nothing more to learn."
+      "The glassmaker’s masterpiece. There’s nothing hidden, and nothing more to learn."
   }
 }
 
