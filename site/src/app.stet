@@ -5,6 +5,7 @@ import ./case { Case }
 import ./game
 import ./keys
 import ./planner { Planner }
+import ./victory { Victory }
 
 const config = site.Config { base: "./" }
 
@@ -17,8 +18,12 @@ view Page() {
       <div class="stage"><Case key={game.choice.code()}/></div>
       <div class="bench">
         <Score/>
-        <Planner/>
-        <Tools/>
+        if game.is_open {
+          <Victory/>
+        } else {
+          <Planner/>
+          <Tools/>
+        }
         <TurnLog/>
       </div>
     </main>

@@ -6,7 +6,9 @@ pub fn turn(tab: BrowserTab, clicks: Int) {
   for _ in 0..clicks.abs() { tab.click(button) }
 }
 
-pub fn style(tab: BrowserTab, selector: Str) -> Text { tab.attribute(css(selector), "style") else "" }
+pub fn style(tab: BrowserTab, selector: Str) -> Text {
+  tab.attribute(css(selector), "style") else ""
+}
 
 // The angle at which a part is drawn, in degrees from 0 to 359.
 pub fn angle(tab: BrowserTab, selector: Str) -> Int {
@@ -28,4 +30,12 @@ pub fn logged_turns(tab: BrowserTab) -> List<Text> {
   List.filled_by(tab.count(css(".turn-log li")), index => {
     tab.attribute(css(".turn-log li:nth-child({index + 1})"), "aria-label") else ""
   })
+}
+
+pub fn play(tab: BrowserTab, turns: [Int]) {
+  for clicks in turns {
+    for _ in 0..clicks.abs() {
+      tab.press(if clicks > 0 { "right" } else { "left" })
+    }
+  }
 }

@@ -1,5 +1,5 @@
 .case { position: relative; width: min(100%, var(--case-height) * var(--shape)); margin-inline: auto; user-select: none }
-svg { display: block; width: 100%; height: auto }
+.case > svg { display: block; width: 100%; height: auto; border-radius: 4% }
 
 .pane { fill: url(#pane); stroke: #a9dcff; stroke-opacity: 0.55; stroke-width: 3 }
 .bevel { fill: none; stroke: #a9dcff; stroke-opacity: 0.2; stroke-width: 1.5 }
@@ -14,3 +14,18 @@ svg { display: block; width: 100%; height: auto }
 .lobe { fill: #c8962e; stroke: var(--gold-dark); stroke-width: 1.5 }
 .knob-ring { fill: none; stroke: var(--gold-dark); stroke-width: 1.5; opacity: 0.6 }
 .dial-mark { fill: white; stroke: var(--night); stroke-width: 2; stroke-linejoin: round }
+
+.door { transform-origin: -116px 0 }
+.door.swung { scale: -0.3 1 }
+.rays { fill: url(#glow) }
+.hatch { fill: #2a1530; stroke: url(#gold); stroke-width: 8 }
+.prize { color: var(--gold-light); filter: drop-shadow(0 0 14px var(--gold)) }
+.prize :global(svg) { width: 128px; height: 128px; stroke-width: 1.2; fill: #e9bb5840 }
+
+@media (prefers-reduced-motion: no-preference) {
+  .door.swung { transition: scale 800ms 600ms ease-in-out }
+  .rays { animation: dawn 1.2s 800ms backwards, wheel 90s linear infinite }
+}
+
+@keyframes dawn { from { opacity: 0 } }
+@keyframes wheel { to { rotate: 360deg } }

@@ -1,9 +1,11 @@
 // Draws the glass case, with the clockwork inside it and the dial on its face.
+import icons { Icon }
 import ./clockwork { Clockwork, Ghosts }
 import ./dial { DialControls }
 import ./game
 import ./layout { degrees, polar }
 import ./safe { Safe }
+import ./treasures
 
 pub view Case() {
   width = layout.width(game.safe)
@@ -15,7 +17,10 @@ pub view Case() {
       <Pane width={width}/>
       <Clockwork safe={game.safe} dial_position={game.dial_position} is_open={game.is_open}/>
       if game.preview is some(after) { <Ghosts safe={Safe { ..game.safe, train: after.train }}/> }
-      <g transform="translate({hub.x} {hub.y})"><DialFace position={game.dial_position}/></g>
+      <g transform="translate({hub.x} {hub.y})">
+        if game.is_open { <Treasure/> }
+        <g class="door" class.swung={game.is_open}><DialFace position={game.dial_position}/></g>
+      </g>
     </svg>
     if not game.is_open { <DialControls/> }
   </div>
@@ -33,6 +38,10 @@ view Paints() {
     <radialGradient id="sheen" cx="0.3" cy="0.2" r="0.75">
       <stop offset="0" stop-color="white" stop-opacity="0.26"/>
       <stop offset="0.6" stop-color="white" stop-opacity="0"/>
+    </radialGradient>
+    <radialGradient id="glow" gradientUnits="userSpaceOnUse" cx="0" cy="0" r="340">
+      <stop offset="0.2" stop-color="#ffe9a8" stop-opacity="0.55"/>
+      <stop offset="1" stop-color="#e9bb58" stop-opacity="0"/>
     </radialGradient>
   </defs>
 }
@@ -77,5 +86,20 @@ view DialFace(position: Int) {
     <circle class="knob" r="40"/>
     <circle class="knob-ring" r="27"/>
     <path class="dial-mark" d="M -10 {-radius - 12.0} h 20 l -10 20 Z"/>
+  </g>
+}
+
+// The dial is also the door, and this is what's behind it.
+view Treasure() {
+  <g class="treasure" role="img" aria-label={game.choice.treasure()}>
+    <g class="rays">
+      for ray in 0..14 {
+        <path d="M 0 0 L -34 -340 H 34 Z" transform="rotate({degrees(ray, 14)})"/>
+      }
+    </g>
+    <circle class="hatch" r={layout.dial_radius - 4.0}/>
+    <g class="prize">
+      <Icon name={treasures.drawing(game.choice)} x="-64" y="-64" width="128" height="128"/>
+    </g>
   </g>
 }

@@ -46,6 +46,26 @@ pub fn Choice.lesson(self) -> Str {
   }
 }
 
+pub fn Choice.treasure(self) -> Text {
+  match self {
+    :showpiece(showpiece) => showpiece.treasure
+    :numbered(_) => "the key to another safe"
+  }
+}
+
+// After the last showpiece, the workshop never runs out.
+pub fn Choice.next(self) -> Choice {
+  match self {
+    :showpiece(showpiece) => {
+      following = showpiece.next() else return :numbered(workshop.serial_for(7, 0))
+      :showpiece(following)
+    }
+    :numbered(serial) => :numbered(workshop.serial_after(serial))
+  }
+}
+
 test "a safe's code reads back" (choice: Choice) { expect Choice.parse(choice.code()) == choice }
 
 expect ["", "2999", "8000", "5123x", "Orrery"].all(code => Choice.parse(code) is none)
+expect Choice.showpiece(:queens_vault).next() == :numbered(7000)
+expect Choice.numbered(4999).next() == :numbered(4000)

@@ -1,7 +1,9 @@
 // The safe that's on the bench, and everything that the player can do to it.
 import router
+import storage
 import ./attempt { Attempt, direction_of }
 import ./choice { Choice }
+import ./progress { Best, Progress, stars_for }
 import ./safe { Safe }
 import ./showpieces { Showpiece }
 import ./solver
@@ -9,6 +11,8 @@ import ./solver
 const click_time = 65ms
 const settling_time = 250ms
 
+live saved = storage.slot("progress", Progress {})
+pub live progress = @saved.value
 live address = router.query("safe")
 
 pub var choice = requested()
@@ -18,11 +22,15 @@ pub var attempt = Attempt(@as_made.train)
 pub live par = solver.solve(@as_made.train)?.changes else panic("every safe can be opened")
 pub live safe = Safe { ..@as_made, train: @attempt.train }
 pub live is_open = @attempt.is_open()
+pub live stars = stars_for(@attempt.changes(), @par)
 pub live dial_position = @attempt.turns.sum(turn => turn.clicks)
 
 pub live is_address_unknown = @address is some(code) and Choice.parse(code) is none
 
-fn requested() -> Choice { Choice.parse(@address else "") else :showpiece(Showpiece.music_box) }
+fn requested() -> Choice {
+  Choice.parse(@address else "")
+    else :showpiece(@progress.first_unopened() else Showpiece.music_box)
+}
 
 task follow_address {
   restart on @address
@@ -42,7 +50,21 @@ fn after_turn(clicks: Int) -> Attempt {
   trial
 }
 
-pub fn aim_at(clicks: Int?) { @aim = if wind.running or clicks == 0 { none } else { clicks } }
+pub fn aim_at(clicks: Int?) {
+  @aim = if wind.running or clicks == 0 { none } else { clicks }
+}
+
+fn advance(clicks: Int) {
+  if @is_open { return }
+  @attempt.turn(clicks)
+  if @is_open { record_opening() }
+}
+
+fn record_opening() {
+  code = @choice.code()
+  opening = Best { changes: @attempt.changes(), stars: @stars }
+  @saved.change(it => it.record(code, opening))
+}
 
 // Plays out a long turn, slowly enough to watch.
 pub action wind(clicks: Int) {
@@ -50,7 +72,7 @@ pub action wind(clicks: Int) {
 
   @aim = none
   for _ in 0..clicks.abs() {
-    @attempt.turn(direction_of(clicks).step)
+    advance(direction_of(clicks).step)
     await sleep(click_time)
   }
 
@@ -66,7 +88,7 @@ pub fn catch_dial() {
 
 pub fn turn(clicks: Int) {
   catch_dial()
-  @attempt.turn(clicks)
+  advance(clicks)
 }
 
 pub fn undo_click() {

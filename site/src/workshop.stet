@@ -10,16 +10,21 @@ pub type WheelCount = Int where 3 <= it <= 7
 // The first digit is the number of wheels.
 pub type Serial = Int where 3000 <= it <= 7999
 
+pub const lots = 1000
+
 const wheel_sizes = [8, 12, 12, 16]
 const gathering_turn = 100
 const longest_opening = 26
 
-pub fn serial_for(wheel_count: WheelCount, lot: Int) -> Serial { wheel_count * 1000 + lot }
+pub fn serial_for(wheel_count: WheelCount, lot: Int) -> Serial { wheel_count * lots + lot }
+
+// The next safe that has as many wheels.
+pub fn serial_after(serial: Serial) -> Serial { serial_for(serial / lots, (serial + 1) % lots) }
 
 pub fn make(serial: Serial) -> Safe {
   var rng = random.new(serial)
   loop {
-    frame = grow(edit rng, serial / 1000) else continue
+    frame = grow(edit rng, serial / lots) else continue
     train = scramble(edit rng, cut_notches(edit rng, frame.train))
     if is_worth_opening(train) { return Safe { ..frame, train } }
   }

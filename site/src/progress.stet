@@ -1,0 +1,39 @@
+// The stars that an opening earns, and the player's best for each safe.
+import json { Json }
+import ./showpieces { Showpiece }
+
+pub type Stars = Int where 1 <= it <= 3
+
+pub fn stars_for(changes: Int, par: Int) -> Stars {
+  if changes <= par { 3 } else if changes <= par + 2 { 2 } else { 1 }
+}
+
+pub data Best { changes: Int, stars: Stars }
+Best is Json
+
+// The keys are the safes' codes.
+pub data Progress { bests: Map<Text, Best> = Map() }
+Progress is Json
+
+pub fn Progress.record(edit self, code: Str, opening: Best) {
+  claim @bests.get(code) is some(best)
+    and best.changes <= opening.changes
+    and best.stars >= opening.stars
+
+  // Playing again never costs anything that's been won, on this safe or another.
+  claim every other, was in old @bests {
+    @bests.get(other) is some(now) and now.changes <= was.changes and now.stars >= was.stars
+  }
+
+  best = @bests.get(code) else opening
+  @bests[code] = Best {
+    changes: min(best.changes, opening.changes),
+    stars: max(best.stars, opening.stars),
+  }
+}
+
+pub fn Progress.first_unopened(self) -> Showpiece? {
+  Showpiece.all.first_where(showpiece => not @bests.has(showpiece.name))
+}
+
+expect [3, 4, 5, 6].map(changes => stars_for(changes, 3)) == [3, 2, 2, 1]

@@ -1,0 +1,63 @@
+import test_tabs { BrowserTab, css, open_tab }
+import ./browsing { is_bar_down, logged_turns, notch_angles, play, score }
+import ./showpieces { Showpiece }
+import ./solver
+
+with test_tabs
+
+fn award(tab: BrowserTab) -> (Int, Text) {
+  (tab.count(css(".victory .earned")), tab.texts(css(".victory p"))[0])
+}
+
+test "par earns three stars, and more changes earn fewer" {
+  tab = open_tab("/?safe=tea_caddy")
+  play(tab, [5, -2])
+  expect award(tab) == (3, "1 change of direction. It can’t be done in fewer.")
+  expect tab.is_visible("Inside is the last leaf of summer")
+  tab.click("Play again")
+  expect not is_bar_down(tab) and score(tab) == ["0", "1", "0 of 2"]
+  play(tab, [1, -1, 5, -2])
+  expect award(tab) == (2, "3 changes of direction. It can be done in 1.")
+  tab.click("Play again")
+  play(tab, [-1, 2, -1, 5, -2])
+  expect award(tab) == (1, "4 changes of direction. It can be done in 1.")
+}
+
+test "an open safe's wheels can't be turned or undone" {
+  tab = open_tab("/")
+  play(tab, [12, -1])
+  tab.press("z")
+  tab.press("backspace")
+  expect logged_turns(tab) == ["10 clicks clockwise"] and notch_angles(tab) == [0, 0, 0]
+}
+
+test "the page comes back to the first safe that hasn't been opened" {
+  tab = open_tab("/")
+  play(tab, [10])
+  expect tab.texts(css("h2")) == ["The Music Box"]
+  tab.reload()
+  expect tab.texts(css("h2")) == ["The Tea Caddy"]
+}
+
+test "Back leads to the safe before, locked again" {
+  tab = open_tab("/?safe=music_box")
+  play(tab, [10])
+  tab.click("Next safe")
+  play(tab, [2])
+  tab.back()
+  expect tab.texts(css("h2")) == ["The Music Box"] and logged_turns(tab).is_empty()
+}
+
+test "the whole cabinet can be played through at par, and leads on to the workshop" {
+  set_time_limit(2m)
+  tab = open_tab("/")
+  for showpiece in Showpiece.all {
+    expect tab.texts(css("h2"))[0] == showpiece.title and not is_bar_down(tab)
+    plan = solver.solve(showpiece.safe().train) else panic("the safe has no plan")
+    play(tab, plan.turns)
+    expect is_bar_down(tab) and award(tab).0 == 3
+    tab.click("Next safe")
+  }
+
+  expect tab.texts(css("h2")) == ["Safe No. 7000"]
+}
