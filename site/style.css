@@ -26,6 +26,8 @@ h1, h2, h3 { margin: 0; font-family: var(--font-heading); font-weight: 500; lett
 :where(button, .button):where(:not(.primary, .ghost)) { border: 1px solid var(--hairline); background: #a9dcff14 }
 :where(button, .button):where(:not(.primary, :disabled):hover) { background: #a9dcff2b }
 
+dialog { border: 1px solid var(--hairline); background: #101c3a }
+
 /* The dial's color comes first, and then one for each wheel. */
 .tint-0 { --tint: var(--gold) }
 .tint-1 { --tint: #5fd6f2 }

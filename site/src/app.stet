@@ -1,6 +1,8 @@
 // The page's frame: the safe on one side, and the bench on the other.
+import icons { Icon }
 import site
 import ./bench { Briefing, Score, Tools, TurnLog }
+import ./cabinet { Cabinet }
 import ./case { Case }
 import ./game
 import ./keys
@@ -12,7 +14,7 @@ const config = site.Config { base: "./" }
 view Page() {
   <div class="page" on.keydown={keys.press(event)}>
     <title>"{game.choice.title()} · The Glass Clockwork Safe"</title>
-    <header><h1>"The Glass Clockwork Safe"</h1></header>
+    <TopBar/>
     <main>
       <Briefing/>
       <div class="stage"><Case key={game.choice.code()}/></div>
@@ -28,4 +30,16 @@ view Page() {
       </div>
     </main>
   </div>
+}
+
+view TopBar() {
+  var shows_cabinet = false
+
+  <header>
+    <h1>"The Glass Clockwork Safe"</h1>
+    <button class="ghost" aria-label="Cabinet" on.click={@shows_cabinet = true}>
+      <Icon name={icons.layout_grid}/><span class="wide-only">"Cabinet"</span>
+    </button>
+  </header>
+  if @shows_cabinet { <Cabinet on.close={@shows_cabinet = false}/> }
 }

@@ -36,4 +36,8 @@ pub fn Progress.first_unopened(self) -> Showpiece? {
   Showpiece.all.first_where(showpiece => not @bests.has(showpiece.name))
 }
 
+pub fn Progress.cabinet_stars(self) -> Int {
+  Showpiece.all.sum(showpiece => @bests.get(showpiece.name)?.stars else 0)
+}
+
 expect [3, 4, 5, 6].map(changes => stars_for(changes, 3)) == [3, 2, 2, 1]

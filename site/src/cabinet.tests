@@ -1,0 +1,67 @@
+import test_tabs { css, open_tab, role }
+import ./browsing { logged_turns, play }
+import ./solver
+
+with test_tabs
+
+test "the cabinet keeps each safe's best, even after a worse try and a reload" {
+  tab = open_tab("/?safe=tea_caddy")
+  play(tab, [1, -1, 5, -2])
+  tab.click("Play again")
+  play(tab, [-1, 2, -1, 5, -2])
+  tab.reload()
+  tab.click("Cabinet")
+  expect tab.texts(css(".total")) == ["2 of 36 stars"]
+  expect tab.texts(css(".opened strong")) == ["The Tea Caddy"] and tab.count(css(".earned")) == 2
+  expect tab.texts(css(".shelves small"))[..4]
+    == ["3 wheels", "Best: 3 changes", "3 wheels", "4 wheels"]
+}
+
+test "two tabs' wins are both kept, and a workshop safe adds no stars to the cabinet" {
+  first = open_tab("/?safe=music_box")
+  second = open_tab("/?safe=tea_caddy")
+  play(first, [10])
+  play(second, [5, -2])
+  second.visit("/?safe=3000")
+  play(second, solver.solve(workshop.make(3000).train)?.turns else [])
+  expect second.is_visible("Inside is the key to another safe")
+  first.click("Cabinet")
+  expect first.texts(css(".total")) == ["6 of 36 stars"]
+}
+
+test "choosing a safe closes the cabinet and starts afresh" {
+  tab = open_tab("/")
+  play(tab, [3])
+  tab.click("Cabinet")
+  expect tab.count(role(:dialog)) == 1
+  tab.click(css("a[href$=orrery]"))
+  expect tab.count(role(:dialog)) == 0 and tab.texts(css("h2")) == ["The Orrery"]
+  expect logged_turns(tab).is_empty()
+}
+
+test "keys don't reach the dial while the cabinet is open, and closing it keeps the attempt" {
+  tab = open_tab("/")
+  play(tab, [3])
+  tab.click("Cabinet")
+  play(tab, [-1])
+  tab.press("escape")
+  expect logged_turns(tab) == ["3 clicks clockwise"]
+}
+
+test "the workshop makes a safe to order, and its address brings it back" {
+  tab = open_tab("/")
+  tab.click("Cabinet")
+  tab.click("5 wheels")
+  expect tab.count(css(".wheel")) == 5 and tab.address().starts_with("/?safe=5")
+  friend = open_tab(tab.address(), browser: "friend")
+  expect friend.screen() == tab.screen()
+}
+
+test "saved progress that can't be read doesn't stop the game" {
+  tab = open_tab("/")
+  tab.store(:local, "progress", `{"bests":{"music_box":{"changes":0,"stars":9}}}`)
+  tab.reload()
+  play(tab, [10])
+  tab.click("Cabinet")
+  expect tab.texts(css(".total")) == ["3 of 36 stars"]
+}
