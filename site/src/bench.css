@@ -14,5 +14,13 @@ dd { margin: 0; color: var(--gold-light); font: 1.7rem / 1.15 var(--font-heading
 .turn-log li { display: flex; gap: 0.3rem; align-items: center; margin: 0; padding: 0.15rem 0.6rem; border: 1px solid var(--hairline); border-radius: 1rem; font-variant-numeric: tabular-nums }
 .turn-log li:last-child { border-color: var(--gold); color: var(--gold-light) }
 
-.tools { display: grid; grid-template-columns: repeat(auto-fit, minmax(6.75rem, 1fr)); gap: 0.5rem }
+.tools { display: grid; grid-template-columns: repeat(2, 1fr); gap: 0.5rem }
 .tools button { padding-inline: 0.4rem; touch-action: manipulation }
+
+/* An empty status takes no room, but has to stay on the page if its next message is to be read out. */
+.advice:not(:has(p)) { position: absolute }
+.hint { margin: 0; padding: 0.45rem 0.75rem; border-inline-start: 3px solid var(--gold); border-radius: 6px; background: #e9bb581c; color: var(--gold-light); font-size: 0.9rem }
+
+@media (30rem <= width < 56rem), (width >= 72rem) {
+  .tools { grid-template-columns: repeat(4, auto) }
+}

@@ -56,8 +56,15 @@ pub view Tools() {
     <button disabled={not can_undo} on.click={game.undo_turn()}>
       <Icon name={icons.undo_2}/>"Undo turn"
     </button>
-    <button disabled={game.attempt.turns.is_empty()} on.click={game.start_over()}>
+    <button
+      disabled={game.attempt.turns.is_empty() and not game.was_hinted}
+      on.click={game.start_over()}
+    >
       <Icon name={icons.skip_back}/>"Start over"
     </button>
+    <button on.click={game.ask_for_hint()}><Icon name={icons.lightbulb}/>"Hint"</button>
+  </div>
+  <div class="advice" role="status">
+    if game.hint is some(hint) { <p class="hint">{words.advice(hint, game.par)}</p> }
   </div>
 }

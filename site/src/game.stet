@@ -3,6 +3,7 @@ import router
 import storage
 import ./attempt { Attempt, direction_of }
 import ./choice { Choice }
+import ./hints { Hint, hint_for }
 import ./progress { Best, Progress, stars_for }
 import ./safe { Safe }
 import ./showpieces { Showpiece }
@@ -18,11 +19,13 @@ live address = router.query("safe")
 pub var choice = requested()
 live as_made = @choice.safe()
 pub var attempt = Attempt(@as_made.train)
+pub var hint: Hint? = none
+pub var was_hinted = false
 
 pub live par = solver.solve(@as_made.train)?.changes else panic("every safe can be opened")
 pub live safe = Safe { ..@as_made, train: @attempt.train }
 pub live is_open = @attempt.is_open()
-pub live stars = stars_for(@attempt.changes(), @par)
+pub live stars = stars_for(@attempt.changes(), @par, @was_hinted)
 pub live dial_position = @attempt.turns.sum(turn => turn.clicks)
 
 pub live is_address_unknown = @address is some(code) and Choice.parse(code) is none
@@ -57,6 +60,7 @@ pub fn aim_at(clicks: Int?) {
 fn advance(clicks: Int) {
   if @is_open { return }
   @attempt.turn(clicks)
+  @hint = @hint?.after(clicks)
   if @is_open { record_opening() }
 }
 
@@ -94,14 +98,24 @@ pub fn turn(clicks: Int) {
 pub fn undo_click() {
   catch_dial()
   @attempt.undo_click()
+  @hint = none
 }
 
 pub fn undo_turn() {
   catch_dial()
   @attempt.undo_turn()
+  @hint = none
 }
 
 pub fn start_over() {
   catch_dial()
   @attempt = Attempt(@as_made.train)
+  @hint = none
+  @was_hinted = false
+}
+
+pub fn ask_for_hint() {
+  catch_dial()
+  @hint = hint_for(@attempt)
+  if @hint is not none { @was_hinted = true }
 }

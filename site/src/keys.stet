@@ -2,7 +2,7 @@
 import widgets/shortcuts { Command }
 import ./game
 
-pub type Order = clockwise | counterclockwise | undo_click | undo_turn | start_over
+pub type Order = clockwise | counterclockwise | undo_click | undo_turn | start_over | hint
 
 pub const commands: List<Command<Order>> = [
   Command { id: Order.clockwise, label: "One click clockwise", keys: "right" },
@@ -10,6 +10,7 @@ pub const commands: List<Command<Order>> = [
   Command { id: Order.undo_click, label: "Undo a click", keys: "backspace" },
   Command { id: Order.undo_turn, label: "Undo a turn", keys: "z" },
   Command { id: Order.start_over, label: "Start over", keys: "r" },
+  Command { id: Order.hint, label: "Ask for a hint", keys: "h" },
 ]
 
 var listener = shortcuts.Listener()
@@ -22,5 +23,6 @@ pub fn press(event: KeyEvent) {
     :undo_click => game.undo_click()
     :undo_turn => game.undo_turn()
     :start_over => game.start_over()
+    :hint => game.ask_for_hint()
   }
 }

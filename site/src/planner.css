@@ -6,7 +6,7 @@ h3 { color: var(--gold-light); font-size: 1.05rem }
 .plot { position: relative; cursor: pointer; touch-action: pan-y }
 svg { display: block; width: 100%; overflow: visible; pointer-events: none }
 
-.lane { position: relative; height: 1.65rem }
+.lane { height: 1.65rem }
 .lane text { fill: var(--tint); font: bold 0.95rem var(--font-heading); text-anchor: middle; dominant-baseline: central }
 .track { stroke: var(--tint); opacity: 0.28 }
 .rest { stroke: var(--tint); stroke-width: 10; stroke-linecap: round; opacity: 0.3 }
@@ -14,9 +14,10 @@ svg { display: block; width: 100%; overflow: visible; pointer-events: none }
 circle { fill: var(--tint) }
 .aimed { stroke: white; stroke-width: 3; filter: drop-shadow(0 0 6px var(--tint)) }
 
-.needle { position: absolute; inset-block: 0; width: 2px; translate: -50%; pointer-events: none }
-.now { background: #ffffff47 }
-.aim { background: white }
+.needles { position: absolute; inset: 0; height: 100%; stroke-width: 2 }
+.now { stroke: #ffffff47 }
+.hinted { stroke: var(--gold-light); stroke-dasharray: 5 3 }
+.aim { stroke: white }
 
 .ruler { height: 1.4rem }
 .ruler line { stroke: var(--mist); opacity: 0.55 }

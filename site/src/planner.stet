@@ -46,11 +46,8 @@ pub view Planner() {
         game.aim_at(none)
       }
     >
-      <div class="needle now" style.left="50%"></div>
       for row in @chart.rows { <Lane row={row}/> }
-      if game.aim is some(clicks) {
-        <div class="needle aim" style.left="{@chart.percent(clicks)}%"></div>
-      }
+      <Needles/>
     </div>
     <Ruler/>
     <Caption/>
@@ -73,6 +70,21 @@ view Lane(row: Row) {
       <circle class.aimed={game.aim == clicks} cx="{@chart.percent(clicks)}%" cy="50%" r="5"/>
     }
   </svg>
+}
+
+view Needles() {
+  <svg class="needles" aria-hidden="true">
+    <Needle class="now" clicks={0}/>
+    if game.hint is some(hint) and hint.clicks.abs() <= @chart.span {
+      <Needle class="hinted" clicks={hint.clicks}/>
+    }
+    if game.aim is some(clicks) { <Needle class="aim" clicks={clicks}/> }
+  </svg>
+}
+
+view Needle(clicks: Int, ...line) {
+  x = "{@chart.percent(clicks)}%"
+  <line ... x1={x} x2={x} y2="100%"/>
 }
 
 view Ruler() {

@@ -4,8 +4,8 @@ import ./showpieces { Showpiece }
 
 pub type Stars = Int where 1 <= it <= 3
 
-pub fn stars_for(changes: Int, par: Int) -> Stars {
-  if changes <= par { 3 } else if changes <= par + 2 { 2 } else { 1 }
+pub fn stars_for(changes: Int, par: Int, was_hinted: Bool) -> Stars {
+  if changes <= par and not was_hinted { 3 } else if changes <= par + 2 { 2 } else { 1 }
 }
 
 pub data Best { changes: Int, stars: Stars }
@@ -40,4 +40,5 @@ pub fn Progress.cabinet_stars(self) -> Int {
   Showpiece.all.sum(showpiece => @bests.get(showpiece.name)?.stars else 0)
 }
 
-expect [3, 4, 5, 6].map(changes => stars_for(changes, 3)) == [3, 2, 2, 1]
+expect [3, 4, 5, 6].map(changes => stars_for(changes, 3, false)) == [3, 2, 2, 1]
+expect [3, 4, 5, 6].map(changes => stars_for(changes, 3, true)) == [2, 2, 2, 1]

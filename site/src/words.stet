@@ -1,6 +1,7 @@
 // How the page puts the clockwork into words.
 import ./attempt { Attempt, direction_of }
 import ./chart { Row }
+import ./hints { Hint }
 import ./train { Wheel }
 
 const letters = ["A", "B", "C", "D", "E", "F", "G"]
@@ -41,4 +42,17 @@ pub fn outcome(before: Attempt, clicks: Int, after: Attempt) -> Text {
   }
 
   "Turning {turn(clicks)} leaves {listed(set)} set.{cost}"
+}
+
+pub fn advice(hint: Hint, par: Int) -> Text {
+  if hint.best_total <= par { return "Turn {turn(hint.clicks)}. Par is still within reach." }
+  total = hint.best_total.with_noun("change", "changes")
+  "Turn {turn(hint.clicks)}. From here it takes {total} in all, so undo or start over for par."
+}
+
+pub fn verdict(changes: Int, par: Int, was_hinted: Bool) -> Text {
+  count = "{changes.with_noun("change", "changes")} of direction"
+  if changes > par { return "{count}. It can be done in {par}." }
+  if was_hinted { return "{count}, which is par. Do it without a hint for the third star." }
+  "{count}. It can’t be done in fewer."
 }

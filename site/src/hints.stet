@@ -1,0 +1,17 @@
+// A hint is the next turn of a best plan. It counts down as the player follows it.
+import ./attempt { Attempt }
+import ./solver
+
+// `best_total` is the fewest changes of direction with which this attempt can still end.
+pub data Hint { clicks: Int, best_total: Int }
+
+pub fn hint_for(attempt: Attempt) -> Hint? {
+  plan = try solver.solve(attempt.train, heading: attempt.heading())
+  Hint { clicks: try plan.turns.first(), best_total: attempt.changes() + plan.changes }
+}
+
+// What's left of the hint after a turn. That's none once it's been followed, overshot or ignored.
+pub fn Hint.after(self, turn: Int) -> Hint? {
+  if not (0 <= turn < @clicks or @clicks < turn <= 0) { return none }
+  Hint { ..self, clicks: @clicks - turn }
+}

@@ -1,0 +1,58 @@
+import test_tabs { css, open_tab }
+import ./browsing { play }
+import ./choice { Choice }
+
+test "following hints from anywhere opens the safe, in just the changes promised" (
+  choice: Choice,
+  fumbles: List<i8>,
+) {
+  var attempt = Attempt(choice.safe().train)
+  for clicks in fumbles { attempt.turn(Int(clicks) % 20) }
+  first = hint_for(attempt) else {
+    expect attempt.is_open()
+    return
+  }
+
+  for _ in 0..=attempt.train.wheels.size { attempt.turn(hint_for(attempt)?.clicks else 0) }
+  expect attempt.is_open() and attempt.changes() == first.best_total
+}
+
+test "a hint counts down as it's followed, and costs the third star" with test_tabs {
+  tab = open_tab("/?safe=orrery")
+  tab.click("Hint")
+  expect tab.texts(css(".hint")) == ["Turn 23 clicks clockwise. Par is still within reach."]
+  play(tab, [20])
+  expect tab.texts(css(".hint")) == ["Turn 3 clicks clockwise. Par is still within reach."]
+  expect tab.attribute(css(".hinted"), "x1") == "{50.0 + 50.0 * 3.0 / 30.0}%"
+  play(tab, [3])
+  expect tab.count(css(".hint")) == 0 and tab.count(css(".hinted")) == 0
+  play(tab, [-2])
+  expect tab.count(css(".victory .earned")) == 2
+  expect tab.is_visible(
+    "1 change of direction, which is par. Do it without a hint for the third star."
+  )
+  tab.click("Play again")
+  play(tab, [23, -2])
+  expect tab.count(css(".victory .earned")) == 3
+}
+
+test "a hint says when par has slipped away, and goes when it's out of date" with test_tabs {
+  tab = open_tab("/")
+  play(tab, [1, -1])
+  tab.press("h")
+  expect tab.texts(css(".hint")) == [
+    "Turn 10 clicks clockwise. From here it takes 2 changes in all, so undo or start over for par.",
+  ]
+  tab.click("Undo click")
+  expect tab.count(css(".hint")) == 0
+  tab.press("h")
+  play(tab, [-1])
+  expect tab.count(css(".hint")) == 0
+}
+
+test "asking for a hint once the safe is open takes nothing away" with test_tabs {
+  tab = open_tab("/")
+  play(tab, [10])
+  tab.press("h")
+  expect tab.count(css(".victory .earned")) == 3
+}
