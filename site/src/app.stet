@@ -7,6 +7,7 @@ import ./case { Case }
 import ./game
 import ./keys
 import ./planner { Planner }
+import ./sound
 import ./victory { Victory }
 
 const config = site.Config { base: "./" }
@@ -39,6 +40,14 @@ view TopBar() {
     <h1>"The Glass Clockwork Safe"</h1>
     <button class="ghost" aria-label="Cabinet" on.click={@shows_cabinet = true}>
       <Icon name={icons.layout_grid}/><span class="wide-only">"Cabinet"</span>
+    </button>
+    <button
+      class="ghost icon"
+      aria-label="Sound"
+      aria-pressed={sound.is_on}
+      on.click={sound.toggle()}
+    >
+      <Icon name={if sound.is_on { icons.volume_2 } else { icons.volume_x }}/>
     </button>
   </header>
   if @shows_cabinet { <Cabinet on.close={@shows_cabinet = false}/> }

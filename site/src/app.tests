@@ -17,3 +17,11 @@ test "an address with no safe says so, and offers another" {
   expect tab.texts(css("h2")) == ["The Music Box"]
   expect tab.texts(role(:alert)) == ["There’s no safe at that address, so here’s another."]
 }
+
+test "the sound stays off after a reload" {
+  tab = open_tab("/")
+  expect tab.attribute("Sound", "aria-pressed") == "true"
+  tab.click("Sound")
+  tab.reload()
+  expect tab.attribute("Sound", "aria-pressed") == "false"
+}

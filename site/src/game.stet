@@ -4,10 +4,12 @@ import storage
 import ./attempt { Attempt, direction_of }
 import ./choice { Choice }
 import ./hints { Hint, hint_for }
+import ./music
 import ./progress { Best, Progress, stars_for }
 import ./safe { Safe }
 import ./showpieces { Showpiece }
 import ./solver
+import ./sound
 
 const click_time = 65ms
 const settling_time = 250ms
@@ -58,8 +60,10 @@ pub fn aim_at(clicks: Int?) {
 }
 
 fn advance(clicks: Int) {
-  if @is_open { return }
+  if @is_open or clicks == 0 { return }
+  before = @attempt.train
   @attempt.turn(clicks)
+  sound.play(music.notes_for(before, @attempt.train))
   @hint = @hint?.after(clicks)
   if @is_open { record_opening() }
 }
