@@ -5,6 +5,7 @@ import ./bench { Briefing, Score, Tools, TurnLog }
 import ./cabinet { Cabinet }
 import ./case { Case }
 import ./game
+import ./help { Help }
 import ./keys
 import ./planner { Planner }
 import ./sound
@@ -35,11 +36,15 @@ view Page() {
 
 view TopBar() {
   var shows_cabinet = false
+  var shows_help = false
 
   <header>
     <h1>"The Glass Clockwork Safe"</h1>
     <button class="ghost" aria-label="Cabinet" on.click={@shows_cabinet = true}>
       <Icon name={icons.layout_grid}/><span class="wide-only">"Cabinet"</span>
+    </button>
+    <button class="ghost" aria-label="How to play" on.click={@shows_help = true}>
+      <Icon name={icons.circle_question_mark}/><span class="wide-only">"How to play"</span>
     </button>
     <button
       class="ghost icon"
@@ -51,4 +56,5 @@ view TopBar() {
     </button>
   </header>
   if @shows_cabinet { <Cabinet on.close={@shows_cabinet = false}/> }
+  if @shows_help { <Help on.close={@shows_help = false}/> }
 }

@@ -25,3 +25,11 @@ test "the sound stays off after a reload" {
   tab.reload()
   expect tab.attribute("Sound", "aria-pressed") == "false"
 }
+
+test "the help opens, lists the keys and closes" {
+  tab = open_tab("/")
+  tab.click("How to play")
+  expect tab.count(css("dialog kbd.shortcut")) == 6
+  tab.click("Close")
+  expect tab.count(role(:dialog)) == 0
+}

@@ -1,0 +1,39 @@
+// The instructions.
+import icons { Icon }
+import widgets/dialog
+import widgets/shortcuts
+import ./keys
+
+pub view Help(on.close) {
+  <dialog.Dialog class="help" aria-label="How to play" on.close={on.close()}>
+    <header>
+      <h2>"How to play"</h2>
+      <button class="ghost icon" aria-label="Close" on.click={on.close()}><Icon name={icons.x}/></button>
+    </header>
+    <p>
+      "Line up every notch under the golden bar. Turn as far as you like, since only "
+      <strong>"changes of direction"</strong>
+      " are counted. Par is the fewest that will do."
+    </p>
+    <h3>"The clockwork"</h3>
+    <ul>
+      <li>"The dial turns wheel A. Each wheel’s belt carries a pin of its own color round the next."</li>
+      <li>"A pin rides in a slot, and only pushes its wheel once it reaches the end."</li>
+      <li>"So a long turn gathers every wheel, and a short one back leaves the far wheels alone."</li>
+      <li>"A crossed belt reverses its wheel. A small wheel has fewer clicks to a lap."</li>
+    </ul>
+    <h3>"The forecast"</h3>
+    <p>
+      "Each row is a wheel, with the farthest at the top. A dot is a turn that would set its notch. "
+      "The band covers the turns that wouldn’t move it, and goes gold when the wheel is set. "
+      "Set the top row, then work down without leaving the gold."
+    </p>
+    <h3>"Stars"</h3>
+    <p>
+      "You get one for opening the safe, two for coming within two changes of par, and three for par "
+      "without a hint. Undo is free."
+    </p>
+    <h3>"Keys"</h3>
+    <shortcuts.Sheet commands={keys.commands}/>
+  </dialog.Dialog>
+}
