@@ -18,7 +18,7 @@
 
 body {
   min-height: 100dvh;
-  background: radial-gradient(120% 90% at 30% 25%, #182a52, var(--night) 65%, #060a18) var(--night);
+  background: radial-gradient(120% 90% at 30% 25%, #182a52, var(--night) 65%, #060a18) no-repeat #060a18;
 }
 
 h1, h2, h3 { margin: 0; font-family: var(--font-heading); font-weight: 500; letter-spacing: normal }

@@ -3,10 +3,14 @@
 header { display: flex; gap: 0.25rem; align-items: center; min-height: 3.75rem }
 h1 { margin-inline-end: auto; color: var(--gold-light); font-size: clamp(1rem, 4.2vw, 1.4rem); letter-spacing: 0.02em }
 
+header button { color: var(--mist) }
+header button[aria-pressed]:not(:hover) { background: none }
+
 main { display: grid; grid-template-columns: minmax(0, 1fr); gap: 0.9rem; max-width: 40rem; margin-inline: auto }
 .bench { display: grid; grid-template-columns: minmax(0, 1fr); gap: 0.8rem; align-content: start }
 
 @media (width >= 56rem) {
   main { grid-template: auto 1fr / minmax(0, 1fr) clamp(24rem, 38vw, 36rem); column-gap: 2.25rem; max-width: none }
+  main, .bench { row-gap: clamp(0.6rem, 5svh - 1.4rem, 1.4rem) }
   .stage { grid-area: 1 / 1 / 3 / 2 }
 }

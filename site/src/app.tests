@@ -1,5 +1,5 @@
 import test_tabs { css, open_tab, role }
-import ./browsing { score }
+import ./browsing { is_bar_down, notch_angles, score }
 
 with test_tabs
 
@@ -32,4 +32,28 @@ test "the help opens, lists the keys and closes" {
   expect tab.count(css("dialog kbd.shortcut")) == 6
   tab.click("Close")
   expect tab.count(role(:dialog)) == 0
+}
+
+test "the largest safe fits a small phone" {
+  tab = open_tab("/?safe=queens_vault")
+  tab.resize(320, 640)
+  tab.click("Hint")
+  expect not tab.overflows_horizontally(css("html"))
+}
+
+test "the keys still work after a button has disabled itself under the focus" {
+  tab = open_tab("/")
+  tab.press("right")
+  tab.click("Start over")
+  tab.press("left")
+  expect notch_angles(tab) == [30, 120, 180]
+}
+
+test "random fumbling never breaks the page, or drops the bar early" {
+  set_time_limit(5m)
+  tab = open_tab("/?safe=tea_caddy")
+  always(
+    () => is_bar_down(tab) == (tab.count(css(".wheel.aligned")) == tab.count(css(".wheel"))),
+    () => tab.run_random_steps(120),
+  )
 }

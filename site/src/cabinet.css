@@ -5,9 +5,9 @@ h3 { font-size: 1.25rem }
 p { margin: 0; color: var(--mist) }
 .total { color: var(--gold) }
 
-.shelves { display: grid; grid-template-columns: repeat(auto-fill, minmax(8.75rem, 1fr)); gap: 0.6rem; margin: 1rem 0 1.25rem; padding: 0; list-style: none }
+.shelves { display: grid; grid-template-columns: repeat(auto-fill, minmax(min(8.75rem, 45%), 1fr)); gap: 0.6rem; margin: 1rem 0 1.25rem; padding: 0; list-style: none }
 li { display: grid; margin: 0 }
-a { display: grid; gap: 0.2rem; justify-items: center; padding: 0.7rem 0.3rem; border: 1px solid var(--hairline); border-radius: 12px; background: linear-gradient(150deg, #8fd8ff17, #9d8fff0a); color: inherit; text-decoration: none }
+a { display: grid; gap: 0.2rem; justify-items: center; padding: 0.7rem 0.3rem; border: 1px solid var(--hairline); border-radius: 12px; background: linear-gradient(150deg, #8fd8ff17, #9d8fff0a); color: inherit; text-align: center; text-decoration: none }
 a:hover { background: #a9dcff24 }
 a[aria-current] { border-color: var(--gold) }
 strong { font: 1rem var(--font-heading) }

@@ -33,6 +33,12 @@ fn span_for(train: Train) -> Size {
 // How far across the chart a turn's column is, from 0 to 100.
 pub fn Chart.percent(self, clicks: Int) -> F64 { 50.0 + 50.0 * F64(clicks) / F64(@span + 1) }
 
+// The edges of a band. It stops short of the next column, since one click more moves the wheel.
+pub fn Chart.band(self, from: Int, to: Int) -> (F64, F64) {
+  margin = 0.4 * (@percent(1) - @percent(0))
+  (@percent(from) - margin, @percent(to) + margin)
+}
+
 // The turn that a pointer means. `across` and `down` are shares of the chart's size, and a landing
 // in the pointer's row wins if it's within `snap` of the chart's width.
 pub fn Chart.turn_at(self, across: F64, down: F64, snap: F64) -> Int {

@@ -6,11 +6,11 @@ h3 { color: var(--gold-light); font-size: 1.05rem }
 .plot { position: relative; cursor: pointer; touch-action: pan-y }
 svg { display: block; width: 100%; overflow: visible; pointer-events: none }
 
-.lane { height: 1.65rem }
+.lane { height: clamp(1.55rem, 7svh - 1.45rem, 2.6rem) }
 .lane text { fill: var(--tint); font: bold 0.95rem var(--font-heading); text-anchor: middle; dominant-baseline: central }
 .track { stroke: var(--tint); opacity: 0.28 }
-.rest { stroke: var(--tint); stroke-width: 10; stroke-linecap: round; opacity: 0.3 }
-.aligned .rest { stroke: var(--gold); opacity: 1 }
+.rest { fill: var(--tint); opacity: 0.35; translate: 0 -6px }
+.aligned .rest { fill: var(--gold); opacity: 1 }
 circle { fill: var(--tint) }
 .aimed { stroke: white; stroke-width: 3; filter: drop-shadow(0 0 6px var(--tint)) }
 
@@ -23,4 +23,4 @@ circle { fill: var(--tint) }
 .ruler line { stroke: var(--mist); opacity: 0.55 }
 .ruler text { fill: var(--mist); font-size: 0.7rem; text-anchor: middle }
 
-.caption { display: grid; place-content: center; min-height: 2.5rem; margin-inline-start: -1.3rem; color: var(--mist); font-size: 0.82rem; line-height: 1.35; text-align: center }
+.caption { display: grid; place-content: center; min-height: 2.4rem; margin: 0.3rem 0 0 -1.3rem; padding-inline: 0.6rem; text-wrap: balance; color: var(--mist); font-size: 0.82rem; line-height: 1.35; text-align: center }

@@ -56,6 +56,7 @@ pub view Planner() {
 
 view Lane(row: Row) {
   (from, to) = (row.outlook.rest_from, row.outlook.rest_to)
+  (left, right) = @chart.band(from, to)
 
   <svg
     class="lane tint-{row.index + 1}"
@@ -65,7 +66,7 @@ view Lane(row: Row) {
   >
     <text x="-14" y="50%">{words.letter(row.index)}</text>
     <line class="track" x1="0" x2="100%" y1="50%" y2="50%"/>
-    <line class="rest" x1="{@chart.percent(from)}%" x2="{@chart.percent(to)}%" y1="50%" y2="50%"/>
+    <rect class="rest" x="{left}%" width="{right - left}%" y="50%" height="12" rx="3"/>
     for clicks in row.landings if clicks < from or clicks > to {
       <circle class.aimed={game.aim == clicks} cx="{@chart.percent(clicks)}%" cy="50%" r="5"/>
     }
@@ -102,8 +103,7 @@ view Caption() {
     if game.aim is some(clicks) and game.preview is some(after) {
       {words.outcome(game.attempt, clicks, after)}
     } else {
-      "A dot is a turn that sets that wheel’s notch. Inside its band, the wheel stays still. "
-      "Pick any turn here to make it."
+      "A dot sets its wheel, and a band leaves it still. Pick a spot to turn the dial that far."
     }
   </p>
 }

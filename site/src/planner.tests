@@ -3,7 +3,7 @@ import ./browsing { is_bar_down, logged_turns, notch_angles, turn }
 
 with test_tabs
 
-// The first safe's chart runs to 19 clicks each way, with half a column of margin.
+// The first safe's chart runs to 19 clicks each way, with a column of margin.
 const columns = 40.0
 
 fn column_x(tab: BrowserTab, clicks: Int) -> F64 {
@@ -20,20 +20,22 @@ fn pick_turn(tab: BrowserTab, clicks: Int) {
   tab.pointer_up()
 }
 
-fn drawn_turn(tab: BrowserTab, selector: Str, attribute: Str) -> Int {
+fn percent(tab: BrowserTab, selector: Str, attribute: Str) -> F64 {
   text = tab.attribute(css(selector), attribute) else ""
-  percent = text.replace("%", "").to_float() else panic("it isn't a percentage")
-  ((percent / 100.0 - 0.5) * columns).round().to_int_clamped()
+  text.replace("%", "").to_float() else panic("it isn't a percentage")
 }
+
+fn turn_at(across: F64) -> Int { ((across / 100.0 - 0.5) * columns).round().to_int_clamped() }
 
 // The ends of a wheel's band, and then its dots.
 fn lane(tab: BrowserTab, number: Int) -> (Int, Int, List<Int>) {
   row = ".lane.tint-{number}"
-  dots = List.filled_by(
-    tab.count(css("{row} circle")),
-    at => drawn_turn(tab, "{row} circle:nth-of-type({at + 1})", "cx"),
-  )
-  (drawn_turn(tab, "{row} .rest", "x1"), drawn_turn(tab, "{row} .rest", "x2"), dots)
+  dots = List.filled_by(tab.count(css("{row} circle")), at => {
+    turn_at(percent(tab, "{row} circle:nth-of-type({at + 1})", "cx"))
+  })
+
+  left = percent(tab, "{row} .rest", "x")
+  (turn_at(left), turn_at(left + percent(tab, "{row} .rest", "width")), dots)
 }
 
 fn caption(tab: BrowserTab) -> Text { tab.texts(css(".caption"))[0] }

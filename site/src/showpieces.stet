@@ -21,11 +21,11 @@ pub fn Showpiece.next(self) -> Showpiece? { Showpiece.all.get(Int(self) + 1) }
 
 pub fn Showpiece.lesson(self) -> Str {
   match self {
-    :music_box => "Turn the dial clockwise and watch. Each pin crosses its slot, then picks up its wheel. Stop when every notch points up at the golden bar."
-    :tea_caddy => "Set the far wheel first. When you turn back, it stays put until the pin has crossed the whole slot."
+    :music_box => "Line up every notch under the golden bar. Turn the dial clockwise, and watch each pin cross its slot and pick up its wheel."
+    :tea_caddy => "Set B first, then turn back for A. B stays put until its pin has crossed the whole slot. Only changes of direction count against you."
     :writing_case => "Work from the far end toward the dial, with each turn shorter than the last."
     :lantern =>
-      "It matters which way you set off. From the right side, two wheels fall into place together."
+      "It matters which way you set off. Choose well, and two wheels fall into place together."
     :looking_glass => "A crossed belt reverses its wheel, and every wheel that comes after it."
     :herbarium => "The train branches. The farthest wheel is the one with the most slack behind it, however few belts away it is."
     :orrery => "A small wheel laps a large one. Going round once more is free, and changes how the others fall."
