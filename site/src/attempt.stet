@@ -70,14 +70,24 @@ pub fn Attempt.click(edit self, direction: Direction) {
 // A long turn is made click by click, so the bar can't be carried past the moment when it would
 // drop.
 pub fn Attempt.turn(edit self, clicks: Int) {
-  for _ in 0..clicks.abs() { @click(direction_of(clicks)) }
+  claim if not @is_open() { laws.is_turn(old @train, clicks, @train) }
+
+  direction = direction_of(clicks)
+  for made in 0..clicks.abs() {
+    invariant laws.is_turn(old @train, made * direction.step, @train)
+
+    if @is_open() { return }
+    spec before = @train
+    @click(direction)
+    proof laws.turns_add_up(old @train, made * direction.step, before, direction.step, @train)
+  }
 }
 
 pub fn Attempt.can_undo(self) -> Bool { not @turns.is_empty() and not @is_open() }
 
 pub fn Attempt.undo_turn(edit self) {
   claim @start() == old @start()
-  claim if old @can_undo() {
+  claim if not old @is_open() and old @turns.size > 0 {
     @turns == old @turns[..@turns.size - 1]
   } else {
     identical(self, old self)
@@ -90,6 +100,7 @@ pub fn Attempt.undo_turn(edit self) {
 // Turning back a click would leave the far wheels where they are, so this replays the turn instead.
 pub fn Attempt.undo_click(edit self) {
   claim @start() == old @start()
+  claim if old @is_open() { identical(self, old self) }
 
   if not @can_undo() { return }
   Turn { before, clicks } = @turns.remove(@turns.size - 1)

@@ -59,6 +59,7 @@ pub proof fn turns_add_up(start: Train, first: Int, middle: Train, second: Int, 
   require go_the_same_way(first, second)
   claim is_turn(start, first + second, end)
 
+  // By induction from the dial outward, no wheel turns back between the two.
   prove every index in 0..start.wheels.size {
     go_the_same_way(
       travel(start.wheels, middle.wheels, index),
