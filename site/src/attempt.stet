@@ -74,6 +74,7 @@ pub fn Attempt.turn(edit self, clicks: Int) {
 
   direction = direction_of(clicks)
   for made in 0..clicks.abs() {
+    // The clicks so far amount to one turn.
     invariant laws.is_turn(old @train, made * direction.step, @train)
 
     if @is_open() { return }

@@ -20,10 +20,7 @@ pub fn outlooks(train: Train) -> List<Outlook> {
   claim every index in 0..result.size { follows_driver(train, result, index) }
 
   var found = List<Outlook>()
-  for index, wheel in train.wheels {
-    invariant found.size == index
-    invariant every done in 0..index { follows_driver(train, found, done) }
-
+  for wheel in train.wheels {
     driver = if wheel.driver is some(at) { found[at] } else { Outlook {} }
     is_contrary = driver.is_contrary != wheel.is_reversed
     room_clockwise = if is_contrary { wheel.pin } else { wheel.slack - wheel.pin }

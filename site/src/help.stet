@@ -8,7 +8,9 @@ pub view Help(on.close) {
   <dialog.Dialog class="help" aria-label="How to play" on.close={on.close()}>
     <header>
       <h2>"How to play"</h2>
-      <button class="ghost icon" aria-label="Close" on.click={on.close()}><Icon name={icons.x}/></button>
+      <button class="ghost icon" aria-label="Close" on.click={on.close()}>
+        <Icon name={icons.x}/>
+      </button>
     </header>
     <p>
       "Line up every notch under the golden bar. Turn as far as you like, since only "
@@ -17,9 +19,13 @@ pub view Help(on.close) {
     </p>
     <h3>"The clockwork"</h3>
     <ul>
-      <li>"The dial turns wheel A. Each wheel’s belt carries a pin of its own color round the next."</li>
+      <li>
+        "The dial turns wheel A. Each wheel’s belt carries a pin of its own color round the next."
+      </li>
       <li>"A pin rides in a slot, and only pushes its wheel once it reaches the end."</li>
-      <li>"So a long turn gathers every wheel, and a short one back leaves the far wheels alone."</li>
+      <li>
+        "So a long turn gathers every wheel, and a short one back leaves the far wheels alone."
+      </li>
       <li>"A crossed belt reverses its wheel. A small wheel has fewer clicks to a lap."</li>
     </ul>
     <h3>"The forecast"</h3>

@@ -74,6 +74,7 @@ fn clicked_singly(start: Train, step: Int, count: Size) -> Train {
 
   var train = start
   for made in 0..count {
+    // The clicks so far amount to one turn.
     invariant is_turn(start, step * made, train)
 
     next = train.turned(step)

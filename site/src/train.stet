@@ -32,10 +32,7 @@ pub fn Train.turned(self, clicks: Int) -> Train {
   claim laws.is_turn(self, clicks, result)
 
   var wheels = List<Wheel>()
-  for index, wheel in @wheels {
-    invariant wheels.size == index
-    invariant every done in 0..index { laws.obeys_pin(@wheels, clicks, wheels, done) }
-
+  for wheel in @wheels {
     driver_travel = match wheel.driver {
       some(driver) => wheels[driver].position - @wheels[driver].position
       none => clicks

@@ -45,7 +45,10 @@ pub fn outcome(before: Attempt, clicks: Int, after: Attempt) -> Text {
 }
 
 pub fn advice(hint: Hint, par: Int) -> Text {
-  if hint.best_total <= par { return "Turn {turn(hint.clicks)}. Par is still within reach." }
+  if hint.best_total <= par {
+    return "Turn {turn(hint.clicks)}. Par is still within reach."
+  }
+
   total = hint.best_total.with_noun("change", "changes")
   "Turn {turn(hint.clicks)}. From here it takes {total} in all, so undo or start over for par."
 }
@@ -53,6 +56,9 @@ pub fn advice(hint: Hint, par: Int) -> Text {
 pub fn verdict(changes: Int, par: Int, was_hinted: Bool) -> Text {
   count = "{changes.with_noun("change", "changes")} of direction"
   if changes > par { return "{count}. It can be done in {par}." }
-  if was_hinted { return "{count}, which is par. Do it without a hint for the third star." }
+  if was_hinted {
+    return "{count}, which is par. Do it without a hint for the third star."
+  }
+
   "{count}. It can’t be done in fewer."
 }
