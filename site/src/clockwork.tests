@@ -1,5 +1,5 @@
-import test_tabs { BrowserTab, css, open_tab }
-import ./browsing { angle, is_bar_down, notch_angles, turn }
+import test_tabs { BoundingBox, BrowserTab, css, open_tab }
+import ./browsing { angle, is_bar_down, notch_angles, style, turn }
 
 with test_tabs
 
@@ -59,4 +59,40 @@ test "a wheel's click is its own share of a lap" {
   tab = open_tab("/?safe=orrery")
   turn(tab, 2)
   expect notch_angles(tab) == [150, 90, 135]
+}
+
+test "each belt runs between the right two wheels, the way that its driver turns" {
+  tab = open_tab("/?safe=herbarium")
+  turn(tab, 2)
+  expect style(tab, ".belt.tint-1 .beads").contains("-154px")
+
+  // D is the only wheel that drives E, so the belt in its color has to span those two hubs.
+  belt = tab.bounding_box(css(".belt.tint-4 .cord"))
+  (driver, driven) = (hub(tab, 4), hub(tab, 5))
+  expect belt.x.is_near(driver.x, 4.0) and belt.y.is_near(driven.y, 4.0)
+  expect (belt.x + belt.width).is_near(driven.x + driven.width, 4.0)
+  expect (belt.y + belt.height).is_near(driver.y + driver.height, 4.0)
+}
+
+fn hub(tab: BrowserTab, tint: Int) -> BoundingBox {
+  tab.bounding_box(css(".wheel.tint-{tint} .hub"))
+}
+
+test "every finger rests on its own wheel's rim, whatever the wheel's size" {
+  tab = open_tab("/?safe=queens_vault")
+  rims = tab.bounding_boxes(css(".sheen"))
+  for index, finger in tab.bounding_boxes(css(".finger")) {
+    rim = rims[index]
+    expect (finger.x + finger.width / 2.0).is_near(rim.x + rim.width / 2.0, 1.0)
+    expect (finger.y + finger.height).is_near(rim.y, 3.0)
+  }
+}
+
+test "a slot is drawn as long as its slack, with a mark for each click" {
+  tab = open_tab("/")
+
+  // C's slot is 60 from its hub, and four clicks take it from 120 degrees round to 240.
+  expect tab.attribute(css(".wheel.tint-3 .slot"), "d")
+    == "M 52.0 30.0 A 60.0 60.0 0 0 1 -52.0 30.0"
+  expect tab.count(css(".wheel.tint-3 .slot-mark")) == 5
 }

@@ -46,6 +46,9 @@ test "a hint says when par has slipped away, and goes when it's out of date" wit
   tab.click("Undo click")
   expect tab.count(css(".hint")) == 0
   tab.press("h")
+  tab.click("Undo turn")
+  expect tab.count(css(".hint")) == 0
+  tab.press("h")
   play(tab, [-1])
   expect tab.count(css(".hint")) == 0
 }

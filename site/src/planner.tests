@@ -43,6 +43,8 @@ fn caption(tab: BrowserTab) -> Text { tab.texts(css(".caption"))[0] }
 test "the chart draws each wheel's band and dots, and follows the dial" {
   tab = open_tab("/")
   expect tab.texts(css(".lane text")) == ["C", "B", "A"]
+  expect tab.texts(css(".ruler text")) == ["15", "10", "5", "0", "5", "10", "15"]
+  expect turn_at(percent(tab, ".ruler text:last-of-type", "x")) == 15
   expect lane(tab, 1) == (0, 0, [-14, -2, 10])
   expect lane(tab, 2) == (-1, 2, [-17, -5, 10])
   expect lane(tab, 3) == (-3, 4, [-9, 10])
@@ -100,6 +102,25 @@ test "starting over in the middle of a long turn leaves none of it to come" {
   tab.click("Start over")
   wait(2s)
   expect logged_turns(tab).is_empty()
+}
+
+test "undoing a long turn while it plays takes back all of it" {
+  tab = open_tab("/")
+  pick_turn(tab, -18)
+  wait(300ms)
+  tab.click("Undo turn")
+  wait(2s)
+  expect logged_turns(tab).is_empty()
+}
+
+test "taking hold of the dial stops a long turn where it is" {
+  tab = open_tab("/")
+  pick_turn(tab, -18)
+  wait(300ms)
+  tab.point_at(css(".handle"), 40.0, 40.0)
+  tab.pointer_down()
+  wait(2s)
+  expect logged_turns(tab) == ["5 clicks counterclockwise"]
 }
 
 test "letting go outside the chart makes no turn" {
