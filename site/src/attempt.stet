@@ -22,16 +22,56 @@ pub type Attempt { pub readonly train: Train, pub readonly turns: List<Turn> }
     laws.is_turn(@turns[at - 1].before, @turns[at - 1].clicks, @turns[at].before)
   }
   claim if @turns.last() is some(last) { laws.is_turn(last.before, last.clicks, @train) }
+  // The dial has never been carried past a click at which the bar should have dropped.
+  claim every turn in @turns { laws.passes_no_opening(turn.before, turn.clicks) }
+  // Nothing swaps the safe for another.
+  claim every method { @start() == old @start() }
 
-pub fn Attempt.new(take train: Train) -> Attempt { Attempt { train, turns: [] } }
+pub fn Attempt.new(take train: Train) -> Attempt {
+  claim result.train == old train and result.turns.is_empty()
+
+  Attempt { train, turns: [] }
+}
 
 // The train as it was before the first turn.
 spec fn Attempt.start(self) -> Train {
   if @turns.is_empty() { @train } else { @turns[0].before }
 }
 
+// How far the dial has come since the start.
+pub fn Attempt.dial_position(self) -> Int { @turns.sum(turn => turn.clicks) }
+
+spec fn Attempt.clicks_since(self, earlier: Attempt) -> Int {
+  @turns.sum(turn => turn.clicks) - earlier.turns.sum(turn => turn.clicks)
+}
+
+// This attempt is `earlier` and one more turn, which either carries on the last or reverses it.
+spec fn Attempt.follows(self, earlier: Attempt, clicks: Int) -> Bool {
+  if clicks == 0 { return identical(self, earlier) }
+  size = earlier.turns.size
+  is_logged = if earlier.turns.last() is some(last) and (last.clicks > 0) == (clicks > 0) {
+    @turns.size == size
+      and @turns[..size - 1] == earlier.turns[..size - 1]
+      and @turns[size - 1].before == last.before
+      and @turns[size - 1].clicks == last.clicks + clicks
+  } else {
+    @turns.size == size + 1
+      and @turns[..size] == earlier.turns
+      and @turns[size].before == earlier.train
+      and @turns[size].clicks == clicks
+  }
+
+  is_logged and laws.is_turn(earlier.train, clicks, @train)
+}
+
+// What a turn adds to the changes of direction.
+spec fn Attempt.cost_of(self, clicks: Int) -> Int {
+  last = @turns.last() else return 0
+  if last.clicks < 0 < clicks or clicks < 0 < last.clicks { 1 } else { 0 }
+}
+
 pub fn Attempt.is_open(self) -> Bool {
-  claim result == every wheel in @train.wheels { wheel.position % wheel.size == 0 }
+  claim result == laws.is_lined_up(@train)
 
   @train.is_aligned()
 }
@@ -41,26 +81,28 @@ pub fn Attempt.heading(self) -> Direction? {
   direction_of(last.clicks)
 }
 
-pub fn Attempt.changes(self) -> Int { max(@turns.size - 1, 0) }
+pub fn Attempt.changes(self) -> Int {
+  claim if @turns.is_empty() { result == 0 }
+
+  max(@turns.size - 1, 0)
+}
 
 // Once the bar is down, it holds the wheels and the dial won't turn.
 pub fn Attempt.click(edit self, direction: Direction) {
-  spec is_a_change = old @turns.last() is some(last) and last.clicks * direction.step < 0
-  claim @start() == old @start()
-  claim if old @is_open() {
-    identical(self, old self)
-  } else {
-    laws.is_turn(old @train, direction.step, @train)
-      and @changes() == old @changes() + (if is_a_change { 1 } else { 0 })
-  }
+  spec made = if old @is_open() { 0 } else { direction.step }
+  claim @follows(old self, made)
+  claim @clicks_since(old self) == made
+  claim @changes() == old @changes() + (old self).cost_of(made)
 
   if @is_open() { return }
   next = @train.turned(direction.step)
   if @heading() == direction {
     edit turn = @turns[@turns.size - 1]
     proof laws.turns_add_up(turn.before, turn.clicks, @train, direction.step, next)
+    proof laws.may_go_on(turn.before, turn.clicks, @train, direction.step)
     turn.clicks += direction.step
   } else {
+    proof laws.may_go_on(@train, 0, @train, direction.step)
     @turns.push(Turn { before: @train, clicks: direction.step })
   }
 
@@ -70,17 +112,26 @@ pub fn Attempt.click(edit self, direction: Direction) {
 // A long turn is made click by click, so the bar can't be carried past the moment when it would
 // drop.
 pub fn Attempt.turn(edit self, clicks: Int) {
-  claim if not @is_open() { laws.is_turn(old @train, clicks, @train) }
+  claim @follows(old self, @clicks_since(old self))
+  claim @changes() == old @changes() + (old self).cost_of(@clicks_since(old self))
+
+  // Only the bar cuts a turn short, and it does so at the first click that lines up every notch.
+  claim min(clicks, 0) <= @clicks_since(old self) <= max(clicks, 0)
+  claim @clicks_since(old self) == clicks or @is_open()
+  claim laws.passes_no_opening(old @train, @clicks_since(old self))
 
   direction = direction_of(clicks)
-  for made in 0..clicks.abs() {
+  for count in 0..clicks.abs() {
     // The clicks so far amount to one turn.
-    invariant laws.is_turn(old @train, made * direction.step, @train)
+    invariant @clicks_since(old self) == count * direction.step
+    invariant @follows(old self, count * direction.step)
+    invariant laws.passes_no_opening(old @train, count * direction.step)
 
     if @is_open() { return }
     spec before = @train
     @click(direction)
-    proof laws.turns_add_up(old @train, made * direction.step, before, direction.step, @train)
+    proof laws.turns_add_up(old @train, count * direction.step, before, direction.step, @train)
+    proof laws.may_go_on(old @train, count * direction.step, before, direction.step)
   }
 }
 

@@ -1,4 +1,4 @@
-import ./samples { Sketch, fork, sketched }
+import ./samples { Sketch, fork, opened_by, sketched }
 import ./train { Wheel }
 
 fn Attempt.log(self) -> List<Int> { @turns.map(turn => turn.clicks) }
@@ -31,6 +31,33 @@ test "the bar stays up while one notch is out, then drops and stops the dial" {
   attempt.undo_click()
   attempt.undo_turn()
   expect attempt.is_open() and attempt.log() == [10]
+}
+
+// Few random trains can be opened at all, so these are cut to open on the way, if not before.
+test "long turns end just where their single clicks do" (
+  sketch: Sketch,
+  opening: i8,
+  turns: List<i8>,
+) {
+  var whole = Attempt(opened_by(sketched(sketch), [opening]))
+  var singly = copy whole
+  for clicks in turns {
+    whole.turn(clicks)
+    for _ in 0..Int(clicks).abs() { singly.click(direction_of(clicks)) }
+    expect whole == singly
+  }
+}
+
+test "a turn of many laps stops at the first opening, and not before" {
+  wheels: List<Wheel> = [
+    Wheel { size: 16, slack: 0, position: 1 },
+    Wheel { driver: 0, size: 12, slack: 4, position: 5 },
+  ]
+
+  var attempt = Attempt(Train { wheels })
+  attempt.turn(1000)
+  expect attempt.is_open() and attempt.log() == [47]
+  expect attempt.train.wheels.map(wheel => wheel.position) == [48, 48]
 }
 
 test "undoing a click isn't the same as turning back" {

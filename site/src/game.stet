@@ -28,7 +28,7 @@ pub live par = solver.solve(@as_made.train)?.changes else panic("every safe can 
 pub live safe = Safe { ..@as_made, train: @attempt.train }
 pub live is_open = @attempt.is_open()
 pub live stars = stars_for(@attempt.changes(), @par, @was_hinted)
-pub live dial_position = @attempt.turns.sum(turn => turn.clicks)
+pub live dial_position = @attempt.dial_position()
 
 pub live is_address_unknown = @address is some(code) and Choice.parse(code) is none
 

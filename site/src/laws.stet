@@ -68,6 +68,35 @@ pub proof fn turns_add_up(start: Train, first: Int, middle: Train, second: Int, 
   }
 }
 
+// Every notch is a whole number of laps from the bar.
+pub spec fn is_lined_up(train: Train) -> Bool {
+  every wheel in train.wheels { wheel.position % wheel.size == 0 }
+}
+
+// Wherever this turn might have been stopped short, some notch would be out of line.
+pub spec fn passes_no_opening(start: Train, clicks: Int) -> Bool {
+  every part: Int {
+    every stopped: Train {
+      if (0 <= part < clicks or clicks < part <= 0) and is_turn(start, part, stopped) {
+        not is_lined_up(stopped)
+      }
+    }
+  }
+}
+
+// A turn that has passed no opening, and isn't at one, can go on by a click.
+pub proof fn may_go_on(start: Train, clicks: Int, end: Train, step: Int) {
+  require passes_no_opening(start, clicks) and is_turn(start, clicks, end) and not is_lined_up(end)
+  require (step == 1 or step == -1) and go_the_same_way(clicks, step)
+  claim passes_no_opening(start, clicks + step)
+
+  prove every stopped: Train {
+    if is_turn(start, clicks, stopped) { stopped == end }
+  } by {
+    if is_turn(start, clicks, stopped) { has_one_outcome(start, clicks, stopped, end) }
+  }
+}
+
 fn clicked_singly(start: Train, step: Int, count: Size) -> Train {
   require step == 1 or step == -1
   claim is_turn(start, step * count, result)
