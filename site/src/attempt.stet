@@ -137,13 +137,16 @@ pub fn Attempt.turn(edit self, clicks: Int) {
 
 pub fn Attempt.can_undo(self) -> Bool { not @turns.is_empty() and not @is_open() }
 
+// Making the turn again would lead back to where the undo began.
 pub fn Attempt.undo_turn(edit self) {
-  claim @start() == old @start()
-  claim if not old @is_open() and old @turns.size > 0 {
-    @turns == old @turns[..@turns.size - 1]
+  claim if not old @is_open() and old @turns.last() is some(last) {
+    @turns == old @turns[..@turns.size - 1] and (old self).follows(self, last.clicks)
   } else {
     identical(self, old self)
   }
+
+  // Undo is free, so it mustn't be a way to open the safe.
+  claim @is_open() == old @is_open()
 
   if not @can_undo() { return }
   @train = @turns.remove(@turns.size - 1).before
@@ -151,8 +154,13 @@ pub fn Attempt.undo_turn(edit self) {
 
 // Turning back a click would leave the far wheels where they are, so this replays the turn instead.
 pub fn Attempt.undo_click(edit self) {
-  claim @start() == old @start()
-  claim if old @is_open() { identical(self, old self) }
+  claim if not old @is_open() and old @turns.last() is some(last) {
+    (old self).follows(self, if last.clicks > 0 { 1 } else { -1 })
+  } else {
+    identical(self, old self)
+  }
+
+  claim @is_open() == old @is_open()
 
   if not @can_undo() { return }
   Turn { before, clicks } = @turns.remove(@turns.size - 1)
@@ -161,6 +169,7 @@ pub fn Attempt.undo_click(edit self) {
     @train = before
   } else {
     @train = before.turned(shorter)
+    proof laws.turns_split(before, shorter, @train, clicks - shorter, old @train)
     @turns.push(Turn { before, clicks: shorter })
   }
 }

@@ -68,6 +68,20 @@ pub proof fn turns_add_up(start: Train, first: Int, middle: Train, second: Int, 
   }
 }
 
+// A turn can be split in two: from partway along it, the rest leads to the same end.
+pub proof fn turns_split(start: Train, first: Int, middle: Train, second: Int, end: Train) {
+  require is_turn(start, first, middle) and is_turn(start, first + second, end)
+  require go_the_same_way(first, second)
+  claim is_turn(middle, second, end)
+
+  prove every index in 0..start.wheels.size {
+    go_the_same_way(
+      travel(start.wheels, middle.wheels, index),
+      travel(middle.wheels, end.wheels, index),
+    ) and obeys_pin(middle.wheels, second, end.wheels, index)
+  }
+}
+
 // Every notch is a whole number of laps from the bar.
 pub spec fn is_lined_up(train: Train) -> Bool {
   every wheel in train.wheels { wheel.position % wheel.size == 0 }
