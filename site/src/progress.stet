@@ -5,6 +5,9 @@ import ./showpieces { Showpiece }
 pub type Stars = Int where 1 <= it <= 3
 
 pub fn stars_for(changes: Int, par: Int, was_hinted: Bool) -> Stars {
+  claim (result == 3) == (changes <= par and not was_hinted)
+  claim (result == 1) == (changes - par > 2)
+
   if changes <= par and not was_hinted { 3 } else if changes <= par + 2 { 2 } else { 1 }
 }
 
@@ -25,6 +28,14 @@ pub fn Progress.record(edit self, code: Str, opening: Best) {
     @bests.get(other) is some(now) and now.changes <= was.changes and now.stars >= was.stars
   }
 
+  // Nothing is saved that wasn't won, and no other safe's best is touched.
+  claim @bests.get(code) is some(best)
+    and (best.changes == opening.changes or best.changes == (old @bests).get(code)?.changes)
+    and (best.stars == opening.stars or best.stars == (old @bests).get(code)?.stars)
+  claim every other: Text {
+    other == code or @bests.get(other) == (old @bests).get(other)
+  }
+
   best = @bests.get(code) else opening
   @bests[code] = Best {
     changes: min(best.changes, opening.changes),
@@ -33,6 +44,11 @@ pub fn Progress.record(edit self, code: Str, opening: Best) {
 }
 
 pub fn Progress.first_unopened(self) -> Showpiece? {
+  claim if result is some(found) { not @bests.has(found.name) }
+  claim every other: Showpiece {
+    @bests.has(other.name) or (result is some(found) and Int(found) <= Int(other))
+  }
+
   Showpiece.all.first_where(showpiece => not @bests.has(showpiece.name))
 }
 
