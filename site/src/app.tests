@@ -1,5 +1,7 @@
 import test_tabs { css, open_tab, role }
 import ./browsing { is_bar_down, notch_angles, score }
+import ./words
+import ./workshop
 
 with test_tabs
 
@@ -10,6 +12,20 @@ test "the address chooses the safe" {
   tab.visit("/?safe=6042")
   expect tab.texts(css("h2")) == ["Safe No. 6042"] and tab.count(css(".wheel")) == 6
   expect tab.count(role(:alert)) == 0
+}
+
+// The page makes its safes in JavaScript, and this test makes them in native code, which is pinned.
+test "a number in the address gives the published safe" {
+  tab = open_tab("/")
+  for serial in [3000, 4567, 5123, 6042, 7999] {
+    tab.visit("/?safe={serial}")
+    wheels = workshop.make(serial).train.wheels
+    expect List.filled_by(wheels.size, at => tab.name_of(css(".wheel.tint-{at + 1}")))
+      == List.filled_by(
+        wheels.size,
+        at => "Wheel {words.letter(at)}: its notch is {words.notch(wheels[at])}",
+      )
+  }
 }
 
 test "an address with no safe says so, and offers another" {

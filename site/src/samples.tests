@@ -1,4 +1,6 @@
 // Trains that several files' tests share.
+import codec
+import sha256
 import ./attempt { Direction, direction_of }
 import ./safe { Safe }
 import ./train { Train, Wheel }
@@ -84,4 +86,19 @@ pub fn expect_well_made(safe: Safe) {
       none => expect index == 0 and safe.sockets[index] % 2 == 1
     }
   }
+}
+
+// All that makes a safe the one that it is, in a form that doesn't depend on its fields' names.
+pub fn blueprint(safe: Safe) -> List<Text> {
+  List.filled_by(safe.sockets.size, index => {
+    wheel = safe.train.wheels[index]
+    driver = if wheel.driver is some(at) { "wheel {at}" } else { "the dial" }
+    "socket {safe.sockets[index]}, {if wheel.is_reversed { "crossed" } else { "open" }} belt "
+      + "from {driver}, pin {wheel.pin} of {wheel.slack}, notch {wheel.position} of {wheel.size}"
+  })
+}
+
+pub fn digest(safes: [Safe]) -> Text {
+  text = safes.map(safe => blueprint(safe).join("; ")).join("\n")
+  codec.hex(sha256.sha256(text)[..8])
 }

@@ -1,4 +1,4 @@
-import ./samples { expect_well_made, fewest_changes }
+import ./samples { digest, expect_well_made, fewest_changes }
 import ./solver
 
 const pars = [0, 1, 2, 2, 2, 3, 1, 2, 3, 3, 4, 5]
@@ -16,4 +16,12 @@ test "no fumbling can jam a showpiece" (showpiece: Showpiece, turns: List<i8>) {
   var train = showpiece.safe().train
   for clicks in turns { train = train.turned(Int(clicks) % 25) }
   expect solver.solve(train) is not none
+}
+
+// A name is a safe's address, and the key of its saved best.
+test "the showpieces and their names are the ones that were first published" {
+  expect Showpiece.all.map(showpiece => Text(showpiece.name)).join(" ")
+    == "music_box tea_caddy writing_case lantern looking_glass herbarium orrery sleeping_cat "
+      + "sea_chest clock_tower dragons_purse queens_vault"
+  expect digest(Showpiece.all.map(showpiece => showpiece.safe())) == "6b9f994bdd624172"
 }

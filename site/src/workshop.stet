@@ -1,4 +1,5 @@
 // Makes a safe from its serial number, the same one every time, so that it can be shared.
+// Every draw and constant here shapes the published safes, which workshop.tests pins.
 import random { Rng }
 import ./forecast
 import ./safe { Safe, can_be_belted, is_upper }

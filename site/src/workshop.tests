@@ -1,4 +1,4 @@
-import ./samples { expect_well_made, fewest_changes }
+import ./samples { blueprint, digest, expect_well_made, fewest_changes }
 
 test "every serial number makes a sound safe, with as many wheels as its first digit" {
   set_time_limit(5m)
@@ -21,4 +21,29 @@ test "a numbered safe's par can't be beaten, and no fumbling can jam it" (
 
 test "a serial number always makes the same safe" {
   expect make(5123) == make(5123) and make(5123) != make(5124)
+}
+
+// People have shared these numbers, and their bests are saved under them. So if a digest differs,
+// mend the code and not the digest. The solver and std's random numbers shape a safe too.
+const digests_as_published = [
+  "4e34517dceddb625",
+  "18a278222d3cf04c",
+  "c3a88a8df5a61ca8",
+  "c6224fa554784f09",
+  "12b77d034f9e0589",
+]
+
+test "all 5,000 safes are the ones that were first published" {
+  set_time_limit(5m)
+  wheel_count = each(3..=7)
+  safes = List.filled_by(1000, lot => make(wheel_count * 1000 + lot))
+  expect digest(safes) == digests_as_published[wheel_count - 3]
+}
+
+test "the first safe is as it was published, part by part" {
+  expect blueprint(make(3000)) == [
+    "socket 1, open belt from the dial, pin 0 of 0, notch 101 of 12",
+    "socket 2, crossed belt from wheel 0, pin 3 of 6, notch -99 of 12",
+    "socket 0, open belt from wheel 1, pin 1 of 4, notch -99 of 8",
+  ]
 }
