@@ -1,5 +1,6 @@
 import test_tabs { BoundingBox, BrowserTab, css, open_tab }
-import ./browsing { angle, is_bar_down, notch_angles, style, turn }
+import ./browsing { angle, is_bar_down, notch_angles, play, score, style, turn }
+import ./layout { Point }
 
 with test_tabs
 
@@ -78,14 +79,71 @@ fn hub(tab: BrowserTab, tint: Int) -> BoundingBox {
   tab.bounding_box(css(".wheel.tint-{tint} .hub"))
 }
 
-test "every finger rests on its own wheel's rim, whatever the wheel's size" {
-  tab = open_tab("/?safe=queens_vault")
+fn middle(box: BoundingBox) -> Point {
+  Point { x: box.x + box.width / 2.0, y: box.y + box.height / 2.0 }
+}
+
+fn expect_fingers_on_rims(tab: BrowserTab) {
   rims = tab.bounding_boxes(css(".sheen"))
   for index, finger in tab.bounding_boxes(css(".finger")) {
     rim = rims[index]
     expect (finger.x + finger.width / 2.0).is_near(rim.x + rim.width / 2.0, 1.0)
     expect (finger.y + finger.height).is_near(rim.y, 3.0)
   }
+}
+
+test "every finger rests on its own wheel's rim, whatever the wheel's size" {
+  expect_fingers_on_rims(open_tab("/?safe=queens_vault"))
+}
+
+// These measure the picture, since a class or a style can be set and still move nothing.
+test "the bar is drawn up until the last click, and then with each finger deep in its notch" {
+  set_time_limit(2m)
+  tab = open_tab("/?safe=queens_vault")
+  raised = tab.bounding_box(css(".beam")).y
+  for clicks in [-25, 13, -10, 8, -4, 1] {
+    play(tab, [clicks])
+    expect_fingers_on_rims(tab)
+  }
+
+  expect score(tab)[2] == "6 of 7" and tab.bounding_box(css(".beam")).y == raised
+  play(tab, [1])
+  notches = tab.bounding_boxes(css(".notch"))
+  for index, finger in tab.bounding_boxes(css(".finger")) {
+    notch = notches[index]
+    depth = (finger.y + finger.height - notch.y) / notch.height
+    expect notch.x < finger.x and finger.x + finger.width < notch.x + notch.width
+    expect 0.75 <= depth <= 1.0
+  }
+
+  expect tab.bounding_box(css(".beam")).y - raised >= 0.75 * notches[0].height
+  tab.click("Play again")
+  expect_fingers_on_rims(tab)
+  expect tab.bounding_box(css(".beam")).y == raised
+}
+
+// The direction in which each wheel's part is seen from its hub, in degrees from 0 to 359.
+fn seen_bearings(tab: BrowserTab, part: Str) -> List<Int> {
+  List.filled_by(tab.count(css(".wheel")), index => {
+    seen = middle(tab.bounding_box(css(".wheel.tint-{index + 1} {part}")))
+    middle(hub(tab, index + 1)).bearing(seen).round().to_int_clamped().floor_mod(360)
+  })
+}
+
+test "the notches and pins are seen where their angles put them" {
+  tab = open_tab("/")
+  turn(tab, 3)
+  expect seen_bearings(tab, ".notch") == [150, 150, 180]
+  expect seen_bearings(tab, ".pin circle") == [330, 15, 30]
+}
+
+test "the door swings clear of the treasure" {
+  tab = open_tab("/")
+  shut = tab.bounding_box(css(".dial-rim"))
+  expect tab.count(css(".prize")) == 0
+  play(tab, [10])
+  prize = tab.bounding_box(css(".prize"))
+  expect prize.overlaps(shut) and not prize.overlaps(tab.bounding_box(css(".dial-rim")))
 }
 
 test "a slot is drawn as long as its slack, with a mark for each click" {
