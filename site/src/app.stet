@@ -38,7 +38,8 @@ view TopBar() {
   var shows_cabinet = false
   var shows_help = false
 
-  <header>
+  // A press of any button up here stops a long turn.
+  <header on.click={game.catch_dial()}>
     <h1>"The Glass Clockwork Safe"</h1>
     <button class="ghost" aria-label="Cabinet" on.click={@shows_cabinet = true}>
       <Icon name={icons.layout_grid}/><span class="wide-only">"Cabinet"</span>

@@ -84,7 +84,7 @@ pub action wind(clicks: Int) {
     await sleep(click_time)
   }
 
-  // This keeps a double click from making the turn twice.
+  // A press that comes just too late to stop this turn mustn't start another.
   await sleep(settling_time)
 }
 

@@ -7,6 +7,10 @@ import ./words
 const mouse_snap = 6.0
 const finger_snap = 14.0
 
+// Two presses are a double click if they're this near in time, and in pixels.
+const double_click_time = 250ms
+const double_click_reach = 14.0
+
 live chart = Chart(game.attempt.train)
 
 fn aim(event: PointerEvent) {
@@ -20,10 +24,37 @@ pub view Planner() {
   // The pointer that went down on the chart. Letting it go makes the turn.
   var pressed_by: Int? = none
 
+  // Where a turn has only just been started or stopped. A second press there means nothing more.
+  var just_picked_x: F64? = none
+
+  action allow_for_double_click(x: F64) {
+    restart if running
+
+    @just_picked_x = x
+    await sleep(double_click_time)
+    @just_picked_x = none
+  }
+
+  fn press(event: PointerEvent) {
+    if event.button != 0 { return }
+    if @just_picked_x is some(x) and (event.x - x).abs() <= double_click_reach { return }
+
+    // The chart is still sliding, so this press can't have been aimed at a turn.
+    if game.wind.running {
+      game.catch_dial()
+      return allow_for_double_click(event.x)
+    }
+
+    @pressed_by = event.id
+    aim(event)
+  }
+
   fn release(event: PointerEvent) {
     if @pressed_by != event.id { return }
     @pressed_by = none
-    if game.aim is some(clicks) { game.wind(clicks) }
+    clicks = game.aim else return
+    game.wind(clicks)
+    allow_for_double_click(event.x)
   }
 
   <section class="planner" aria-label="Forecast">
@@ -32,12 +63,7 @@ pub view Planner() {
     </div>
     <div
       class="plot"
-      on.pointerdown={
-        if event.button == 0 and not game.wind.running {
-          @pressed_by = event.id
-          aim(event)
-        }
-      }
+      on.pointerdown={press(event)}
       on.pointermove={aim(event)}
       on.pointerup={release(event)}
       on.pointerleave={game.aim_at(none)}

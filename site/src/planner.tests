@@ -1,5 +1,6 @@
 import test_tabs { BrowserTab, css, open_blank_tab, open_tab, wait }
 import ./browsing { is_bar_down, logged_turns, notch_angles, turn }
+import ./keys
 
 with test_tabs
 
@@ -121,6 +122,104 @@ test "taking hold of the dial stops a long turn where it is" {
   tab.pointer_down()
   wait(2s)
   expect logged_turns(tab) == ["5 clicks counterclockwise"]
+}
+
+// Each control, and the log that it leaves if it's used five clicks into a longer turn.
+const interruptions: List<(Str, Str)> = [
+  ("Cabinet", "5"),
+  ("How to play", "5"),
+  ("Sound", "5"),
+  ("Hint", "5"),
+  ("One click counterclockwise", "6"),
+  ("One click clockwise", "5 1"),
+  ("Undo click", "4"),
+  ("Undo turn", ""),
+  ("Start over", ""),
+]
+
+const key_interruptions: List<(Str, Str)> = [
+  ("h", "5"), ("left", "6"), ("right", "5 1"), ("backspace", "4"), ("z", ""), ("r", ""),
+]
+
+fn five_clicks_into_a_turn() -> BrowserTab {
+  tab = open_tab("/")
+  pick_turn(tab, -18)
+  wait(300ms)
+  expect logged_turns(tab) == ["5 clicks counterclockwise"]
+  tab
+}
+
+fn log_at_rest(tab: BrowserTab) -> Text {
+  wait(2s)
+  tab.texts(css(".turn-log li")).join(" ")
+}
+
+test "every button stops a long turn where it is" {
+  set_time_limit(2m)
+  (control, log) = interruptions[each(0..interruptions.size)]
+  tab = five_clicks_into_a_turn()
+
+  // A control that's added to the page needs a row in the list.
+  expect tab.count(css("button, a, input, select")) == interruptions.size
+  tab.click(control)
+  expect log_at_rest(tab) == log
+}
+
+test "every key stops a long turn where it is" {
+  set_time_limit(2m)
+  expect keys.commands.size == key_interruptions.size
+  (key, log) = key_interruptions[each(0..key_interruptions.size)]
+  tab = five_clicks_into_a_turn()
+  tab.press(key)
+  expect log_at_rest(tab) == log
+}
+
+test "picking on the forecast stops a long turn, and makes no other until the next pick" {
+  tab = five_clicks_into_a_turn()
+  pick_turn(tab, each(-18, 6))
+  expect log_at_rest(tab) == "5"
+  pick_turn(tab, 2)
+  expect log_at_rest(tab) == "5 2"
+}
+
+test "a double click makes the whole of a long turn" {
+  tab = open_tab("/")
+  pick_turn(tab, -18)
+  wait(150ms)
+  pick_turn(tab, -18)
+  expect log_at_rest(tab) == "18"
+}
+
+test "a quick pick somewhere else isn't a double click" {
+  tab = open_tab("/")
+  pick_turn(tab, -18)
+  wait(150ms)
+  pick_turn(tab, 6)
+  expect log_at_rest(tab) == "3"
+}
+
+test "a double click that stops a long turn doesn't start another" {
+  tab = five_clicks_into_a_turn()
+  pick_turn(tab, 6)
+  wait(150ms)
+  pick_turn(tab, 6)
+  expect log_at_rest(tab) == "5"
+}
+
+test "a press just after a long turn has ended doesn't start another" {
+  tab = five_clicks_into_a_turn()
+  wait(900ms)
+  expect logged_turns(tab) == ["18 clicks counterclockwise"]
+  pick_turn(tab, 6)
+  expect log_at_rest(tab) == "18"
+}
+
+test "what's left of a turn that opened the safe isn't made on the next attempt" {
+  tab = open_tab("/")
+  pick_turn(tab, 19)
+  wait(700ms)
+  tab.click(each("Play again", "Next safe"))
+  expect log_at_rest(tab) == "" and not is_bar_down(tab)
 }
 
 test "letting go outside the chart makes no turn" {
