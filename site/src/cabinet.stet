@@ -10,6 +10,7 @@ import ./workshop { WheelCount }
 
 pub view Cabinet(on.close) {
   fn order(wheel_count: WheelCount) {
+    game.mark_place()
     router.push("?safe={workshop.serial_for(wheel_count, Random.below(workshop.lots))}")
     on.close()
   }
@@ -44,7 +45,10 @@ view Shelf(showpiece: Showpiece, on.choose) {
       href="?safe={choice.code()}"
       class.opened={best is not none}
       aria-current={if choice == game.choice { "page" }}
-      on.click={on.choose()}
+      on.click={
+        game.mark_place()
+        on.choose()
+      }
     >
       <span class="exhibit"><Icon name={treasures.drawing(choice)}/></span>
       <strong>{showpiece.title}</strong>

@@ -37,6 +37,12 @@ fn requested() -> Choice {
     else :showpiece(@progress.first_unopened() else Showpiece.music_box)
 }
 
+// An address that names no safe means another one once this is opened. So before any move to
+// another safe, this one's name goes in the history, for Back to find.
+pub fn mark_place() {
+  if Choice.parse(@address else "") is none { router.replace("?safe={@choice.code()}") }
+}
+
 task follow_address {
   restart on @address
 

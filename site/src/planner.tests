@@ -214,6 +214,17 @@ test "a press just after a long turn has ended doesn't start another" {
   expect log_at_rest(tab) == "18"
 }
 
+test "going Back in the middle of a long turn leaves none of it for the safe before" {
+  tab = open_tab("/?safe=orrery")
+  tab.click("Cabinet")
+  tab.click(css("a[href$=music_box]"))
+  pick_turn(tab, -18)
+  wait(300ms)
+  expect logged_turns(tab) == ["5 clicks counterclockwise"]
+  tab.back()
+  expect log_at_rest(tab) == "" and tab.texts(css("h2")) == ["The Orrery"]
+}
+
 test "what's left of a turn that opened the safe isn't made on the next attempt" {
   tab = open_tab("/")
   pick_turn(tab, 19)

@@ -11,7 +11,11 @@ pub view Victory() {
     <p>{words.verdict(game.attempt.changes(), game.par, game.was_hinted)}</p>
     <div class="row">
       <button on.click={game.start_over()}>"Play again"</button>
-      <a class="button primary" href="?safe={game.choice.next().code()}">
+      <a
+        class="button primary"
+        href="?safe={game.choice.next().code()}"
+        on.click={game.mark_place()}
+      >
         "Next safe"<Icon name={icons.arrow_right}/>
       </a>
     </div>

@@ -48,6 +48,50 @@ test "Back leads to the safe before, locked again" {
   expect tab.texts(css("h2")) == ["The Music Box"] and logged_turns(tab).is_empty()
 }
 
+fn expect_locked(tab: BrowserTab, title: Str) {
+  expect tab.texts(css("h2")) == [title] and logged_turns(tab).is_empty() and not is_bar_down(tab)
+}
+
+type Exit = next_safe | cabinet | workshop
+
+// An address that names no safe shows the first unopened one, and opening it changes which that is.
+test "Back leads to the safe before, even if its address named none" {
+  set_time_limit(2m)
+  tab = open_tab(each("/", "/?safe=9999"))
+  play(tab, [10])
+  match each(Exit.next_safe, :cabinet, :workshop) {
+    :next_safe => tab.click("Next safe")
+    :cabinet => {
+      tab.click("Cabinet")
+      tab.click(css("dialog a[href$=orrery]"))
+    }
+    :workshop => {
+      tab.click("Cabinet")
+      tab.click("5 wheels")
+    }
+  }
+
+  second = tab.texts(css("h2"))[0]
+  expect second != "The Music Box"
+  tab.back()
+  expect_locked(tab, "The Music Box")
+  tab.forward()
+  expect_locked(tab, second)
+}
+
+test "Back finds the first visit's safe after a reload too" {
+  tab = open_tab("/")
+  play(tab, [10])
+  tab.click("Next safe")
+  play(tab, [5, -2])
+  tab.click("Next safe")
+  tab.reload()
+  tab.back()
+  expect_locked(tab, "The Tea Caddy")
+  tab.back()
+  expect_locked(tab, "The Music Box")
+}
+
 test "the whole cabinet can be played through at par, and leads on to the workshop" {
   set_time_limit(2m)
   tab = open_tab("/")
