@@ -34,7 +34,7 @@ pub fn Attempt.new(take train: Train) -> Attempt {
 }
 
 // The train as it was before the first turn.
-spec fn Attempt.start(self) -> Train {
+pub spec fn Attempt.start(self) -> Train {
   if @turns.is_empty() { @train } else { @turns[0].before }
 }
 

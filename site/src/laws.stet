@@ -16,7 +16,7 @@ pub spec fn pin_travel(before: [Wheel], clicks: Int, after: [Wheel], index: Int)
   if before[index].is_reversed { -driver_travel } else { driver_travel }
 }
 
-spec fn is_built_alike(a: Wheel, b: Wheel) -> Bool {
+pub spec fn is_built_alike(a: Wheel, b: Wheel) -> Bool {
   a.driver == b.driver
     and a.is_reversed == b.is_reversed
     and a.size == b.size

@@ -1,8 +1,9 @@
 // Trains that several files' tests share.
 import codec
 import sha256
-import ./attempt { Direction, direction_of }
+import ./attempt { Attempt, Direction, direction_of }
 import ./safe { Safe }
+import ./solver
 import ./train { Train, Wheel }
 
 // The dial drives A, and A drives B. B drives both C and, by a crossed belt, D.
@@ -86,6 +87,22 @@ pub fn expect_well_made(safe: Safe) {
       none => expect index == 0 and safe.sockets[index] % 2 == 1
     }
   }
+}
+
+// Plays the solver's plan as a player would, and returns the changes of direction that it took.
+pub fn changes_to_open(train: Train) -> Int {
+  plan = solver.solve(train) else panic("the safe has no plan")
+  var attempt = Attempt(train)
+  for clicks in plan.turns { attempt.turn(clicks) }
+  expect attempt.is_open() and attempt.changes() == plan.changes
+  plan.changes
+}
+
+// gathering.stet proves that any attempt can be brought to this state, by turning the dial back
+// past where it began and then on to 100. So if it opens from there, it can't be jammed.
+pub fn expect_unjammable(train: Train) {
+  expect train.wheels.sum(wheel => wheel.slack) < 100
+  _ = changes_to_open(train.turned(100))
 }
 
 // All that makes a safe the one that it is, in a form that doesn't depend on its fields' names.

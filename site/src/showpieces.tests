@@ -1,4 +1,4 @@
-import ./samples { digest, expect_well_made, fewest_changes }
+import ./samples { changes_to_open, digest, expect_unjammable, expect_well_made, fewest_changes }
 import ./solver
 
 const pars = [0, 1, 2, 2, 2, 3, 1, 2, 3, 3, 4, 5]
@@ -9,6 +9,13 @@ test "every showpiece is well made, and its par can be met but not beaten" {
     expect_well_made(safe)
     expect solver.solve(safe.train)?.changes == pars[index]
     expect fewest_changes(safe.train, none) == pars[index]
+  }
+}
+
+test "every showpiece opens at par, and can't be jammed" {
+  for index, showpiece in Showpiece.all {
+    expect changes_to_open(showpiece.safe().train) == pars[index]
+    expect_unjammable(showpiece.safe().train)
   }
 }
 

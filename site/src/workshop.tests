@@ -1,4 +1,6 @@
-import ./samples { blueprint, digest, expect_well_made, fewest_changes }
+import ./samples {
+  blueprint, changes_to_open, digest, expect_unjammable, expect_well_made, fewest_changes,
+}
 
 test "every serial number makes a sound safe, with as many wheels as its first digit" {
   set_time_limit(5m)
@@ -17,6 +19,16 @@ test "a numbered safe's par can't be beaten, and no fumbling can jam it" (
   expect solver.solve(train)?.changes == fewest_changes(train, none)
   for clicks in turns { train = train.turned(Int(clicks) % 25) }
   expect solver.solve(train) is not none
+}
+
+test "all 5,000 safes open at par and in no fewer changes, and none can be jammed" {
+  set_time_limit(5m)
+  first = 3000 + 250 * each(0..20)
+  for serial in first..first + 250 {
+    train = make(serial).train
+    expect (serial, fewest_changes(train, none)) == (serial, some(changes_to_open(train)))
+    expect_unjammable(train)
+  }
 }
 
 test "a serial number always makes the same safe" {
