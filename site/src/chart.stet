@@ -10,6 +10,14 @@ pub data Row { key index: Size, outlook: Outlook, is_aligned: Bool, landings: Li
 pub data Chart { span: Size, rows: List<Row> }
 
 pub fn Chart.new(train: Train) -> Chart {
+  // Each wheel has one row, and that row has its own forecast.
+  claim result.rows.size == train.wheels.size
+  claim every index in 0..train.wheels.size { result.rows.any(row => row.index == index) }
+  claim every row in result.rows { tells_of_its_wheel(row, train, result.span) }
+  claim every at in 1..result.rows.size {
+    result.rows[at - 1].outlook.total_slack() >= result.rows[at].outlook.total_slack()
+  }
+
   span = span_for(train)
   var rows = List<Row>()
   for index, outlook in forecast.outlooks(train) {
@@ -21,6 +29,13 @@ pub fn Chart.new(train: Train) -> Chart {
   // The wheel that's hardest to reach is the one to set first, so it goes at the top.
   rows.sort_by(row => -row.outlook.total_slack())
   Chart { span, rows }
+}
+
+spec fn tells_of_its_wheel(row: Row, train: Train, span: Size) -> Bool {
+  row.index < train.wheels.size
+    and row.outlook == forecast.outlooks(train)[row.index]
+    and row.is_aligned == (train.wheels[row.index].position % train.wheels[row.index].size == 0)
+    and row.landings == forecast.landings(train.wheels[row.index], row.outlook, span)
 }
 
 // Wheels of different sizes take longer to repeat, so there's more worth seeing.

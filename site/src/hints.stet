@@ -12,6 +12,11 @@ pub fn hint_for(attempt: Attempt) -> Hint? {
 
 // What's left of the hint after a turn. That's none once it's been followed, overshot or ignored.
 pub fn Hint.after(self, turn: Int) -> Hint? {
+  claim (result is not none) == (turn * @clicks >= 0 and turn.abs() < @clicks.abs())
+  claim if result is some(rest) {
+    turn + rest.clicks == @clicks and rest.best_total == @best_total
+  }
+
   if not (0 <= turn < @clicks or @clicks < turn <= 0) { return none }
   Hint { ..self, clicks: @clicks - turn }
 }
