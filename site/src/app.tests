@@ -1,5 +1,5 @@
 import test_tabs { css, open_tab, role }
-import ./browsing { is_bar_down, notch_angles, score }
+import ./browsing { is_bar_down, notch_angles, play, score }
 import ./words
 import ./workshop
 
@@ -40,6 +40,15 @@ test "the sound stays off after a reload" {
   tab.click("Sound")
   tab.reload()
   expect tab.attribute("Sound", "aria-pressed") == "false"
+}
+
+// A test can't listen, but the claim on `sound.ring` is checked at each note.
+test "no note is played while the sound is off" {
+  tab = open_tab("/")
+  play(tab, [3])
+  tab.click("Sound")
+  play(tab, [7])
+  expect is_bar_down(tab)
 }
 
 test "the help opens, lists the keys and closes" {

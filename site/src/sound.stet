@@ -30,6 +30,8 @@ action wake(context: AudioContext) {
 }
 
 fn ring(context: AudioContext, note: Note) {
+  tested claim @is_on
+
   start = context.current_time + note.delay
   tone = OscillatorNode(context, frequency: note.hertz, type: :sine)
   volume = GainNode(context, gain: 0.0)
