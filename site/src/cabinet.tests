@@ -65,3 +65,28 @@ test "saved progress that can't be read doesn't stop the game" {
   tab.click("Cabinet")
   expect tab.texts(css(".total")) == ["3 of 36 stars"]
 }
+
+test "bests from the first release are kept, and a new one is saved under its safe's number" {
+  tab = open_tab("/?safe=3000")
+  earlier = `"music_box":{"changes":2,"stars":2},"6042":{"changes":9,"stars":1}`
+  tab.store(:local, "progress", `{"bests":{` + earlier + "}}")
+  tab.reload()
+  play(tab, solver.solve(workshop.make(3000).train)?.turns else [])
+  expect tab.stored(:local, "progress")
+    == `{"bests":{` + earlier + `,"3000":{"changes":2,"stars":3}}}`
+}
+
+test "nothing is saved of an attempt that's still under way" {
+  tab = open_tab("/")
+  play(tab, [9])
+  tab.reload()
+  expect tab.stored(:local, "progress") is none and logged_turns(tab).is_empty()
+}
+
+test "a safe still opens, and leads on, when the browser can't save" {
+  tab = open_tab("/")
+  tab.set_storage_full(true)
+  play(tab, [10])
+  tab.click("Next safe")
+  expect tab.texts(css("h2")) == ["The Tea Caddy"]
+}

@@ -59,3 +59,32 @@ test "asking for a hint once the safe is open takes nothing away" with test_tabs
   tab.press("h")
   expect tab.count(css(".victory .earned")) == 3
 }
+
+test "undoing doesn't win back the third star, and only two are saved" with test_tabs {
+  tab = open_tab("/")
+  play(tab, [1])
+  tab.click("Hint")
+  tab.click(each("Undo click", "Undo turn"))
+  play(tab, [10])
+  expect tab.count(css(".victory .earned")) == 2
+  tab.click("Cabinet")
+  expect tab.texts(css(".total")) == ["2 of 36 stars"]
+}
+
+test "starting over forgets a hint, even before the first turn" with test_tabs {
+  tab = open_tab("/")
+  tab.click("Hint")
+  tab.click("Start over")
+  expect tab.count(css(".hint")) == 0
+  play(tab, [10])
+  expect tab.count(css(".victory .earned")) == 3
+}
+
+test "a hint for one safe costs nothing on the next" with test_tabs {
+  tab = open_tab("/")
+  tab.click("Hint")
+  play(tab, [10])
+  tab.click("Next safe")
+  play(tab, [5, -2])
+  expect tab.count(css(".victory .earned")) == 3
+}

@@ -80,6 +80,7 @@ pub fn expect_well_made(safe: Safe) {
   expect safe.sockets.sorted() == List.filled_by(safe.sockets.size, socket => socket)
   expect not safe.train.is_aligned()
   for index, wheel in safe.train.wheels {
+    expect wheel.size is 8 | 12 | 16
     expect wheel.slack <= wheel.size - 3
     expect safe.train.wheels.count(other => other.driver == some(index)) <= 2
     match wheel.driver {
