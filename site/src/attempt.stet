@@ -98,6 +98,8 @@ pub fn Attempt.click(edit self, direction: Direction) {
   next = @train.turned(direction.step)
   if @heading() == direction {
     edit turn = @turns[@turns.size - 1]
+
+    // The longer turn is still one turn, and still passes no opening.
     proof laws.turns_add_up(turn.before, turn.clicks, @train, direction.step, next)
     proof laws.may_go_on(turn.before, turn.clicks, @train, direction.step)
     turn.clicks += direction.step
@@ -122,7 +124,7 @@ pub fn Attempt.turn(edit self, clicks: Int) {
 
   direction = direction_of(clicks)
   for count in 0..clicks.abs() {
-    // The clicks so far amount to one turn.
+    // The clicks so far amount to one turn, which has passed no opening.
     invariant @clicks_since(old self) == count * direction.step
     invariant @follows(old self, count * direction.step)
     invariant laws.passes_no_opening(old @train, count * direction.step)
