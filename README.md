@@ -28,32 +28,49 @@ Decided here:
 - Wheels have 8, 12 or 16 clicks to a lap. One click of a driver is always one click of its pin.
 - Par is the fewest changes that open the safe. Opening it earns one star, coming within two changes of par earns two, and par without a hint earns three. Starting over forgets the hint.
 - The browser saves the best result for each safe, and whether the sound is on. It doesn't save an attempt that's under way.
-- Any other control stops a long turn where it is.
+- Any other control stops a long turn where it is. A press on the forecast only stops it, and makes no new turn. A double click there counts as one press, if its second comes at the same spot within a quarter of a second.
+- A safe's name or number always gives the same safe, in every release, since links and saved bests go by it.
+- An address that names no safe shows the first one that hasn't been opened. Back leads to the safe before, locked again, whatever its address was.
 
 ## What's proved
-These hold for every train of wheels, in any call that doesn't overflow a 64-bit number.
+These hold for every train of wheels, in any call that returns, which one that overflows a 64-bit number doesn't. They're about the plain functions that the page calls. That it passes them the right values, and draws their answers, is only tested.
 
-- Every click of a pin either takes up slack or moves its wheel. A wheel only moves the way that its pin is going, with the pin against that end of the slot. The numbers are whole because their type is.
-- A long turn leaves the wheels and pins just where its single clicks would.
-- An attempt is open exactly when every notch is a whole number of laps from the bar. No click or undo changes an open attempt.
-- The log of turns, replayed, gives the wheels as they stand. A click adds one to the count of changes if it reverses the last turn, and otherwise adds nothing.
-- The forecast's numbers are right: a wheel stays still for just the turns in its band, and is set by just the turns that are found for it. That's about the wheels alone, so it takes no account of the bar ending a turn early.
-- Recording a result never worsens the best for that safe or any other.
+- **The wheels.** Every click of a pin either takes up slack or moves its wheel. A wheel only moves the way that its pin is going, with the pin against that end of the slot. The numbers are whole because their type is.
+- **A long turn** leaves the wheels and pins just where its single clicks would. It makes all of its clicks, unless one of them lines up every notch, and then it stops on the first that does.
+- **The bar.** An attempt is open exactly when every notch is a whole number of laps from the bar. No click, turn or undo changes an open attempt.
+- **The log.** Replayed from the train that the attempt began with, it gives the wheels as they stand. The count of changes starts at zero. A click or a turn that's made adds one if it reverses the last turn, and otherwise adds nothing.
+- **Undo** takes back exactly the last click, or the last turn, in the log and on the wheels. It never opens a safe.
+- **Fumbling can be wiped out.** After any attempt, a clockwise turn that's longer than all the slack together, and ends more than that far past the dial's start, leaves the wheels as if nothing had come before it. That a safe can be opened from there is only tested.
+- **The forecast.** A wheel stays still for just the turns in its band, and is set by just the turns that are found for it. The chart has one row for each wheel, with that wheel's numbers, and the most slack first. That's about the wheels alone, so it takes no account of the bar ending a turn early. How wide the chart is, and which turn a pointer means, are only tested.
+- **Stars** follow the rule above, given the changes, par and whether there was a hint. Finding par and remembering the hint are only tested.
+- **A recorded best** has the fewer changes and the more stars, of the new result and the best before it. No other safe's best is touched. The first unopened safe is the earliest that has no best.
+- **A hint counts down** by the clicks that follow it, and goes once it's been finished, overshot or ignored. That it's good advice is only tested.
 
 ## What's only tested
-- **Par and hints.** The solver is compared with a plain search of every click, on random trains, on all twelve safes and on a sample of the workshop's.
-- **That the safes can be opened.** All 5,000 of the workshop's are made, and each is only handed over once the solver has a plan for it. Random fumbling is tried on a sample, and has never jammed one.
-- **Everything on the screen,** including that the bar is drawn down when the attempt is open. Page tests read back the wheels, pins, belts, chart and score, and play through the cabinet.
-- **Input, stars and saving:** drags, touches, keys, interrupted turns, undoing one click, reloads and two tabs.
+For all twelve safes and all 5,000 of the workshop's:
 
-The choice of notes is tested, but not how they sound.
+- **They're the safes that were first published,** by a digest of every wheel. The gate checks that in native code, and that the page's own JavaScript puts the notches in the same places for five of them.
+- **Par.** The solver's plan is played and opens the safe, and a plain search of every click finds none with fewer changes.
+- **None can be jammed.** Each is opened from the state that a long turn leads to, which the proof above shows that any attempt can reach.
+
+By examples and random inputs:
+
+- **Hints.** From the middle of an attempt, following them opens the safe in the changes promised. The solver is also compared with the plain search on random trains.
+- **Everything on the screen.** Page tests read back the wheels, pins, belts, chart and score, and play through the cabinet. They measure the picture to see that the bar's fingers rest on the rims until the last click and then fall into the notches, that notches and pins are seen at their angles, and that the door swings clear.
+- **Input:** drags, touches, double clicks, and every button and key in the middle of a long turn.
+- **Addresses and saving:** Back and Forward, reloads, two tabs, what a hint costs, and saves that are old, damaged or refused.
+- **Sound:** the choice of notes, and that none is played while it's off.
+
+Nothing checks the colors, the timing of animations, or how the notes sound. Lamps and gold bands are only checked by their classes.
+
+As it runs, the page checks that each pin is in its slot, that a saved best has one to three stars, and that the solver has a plan for a safe before the workshop hands it over.
 
 ## The code
 It's all in site/src.
 
 | Files | What they have |
 |-|-|
-| train, laws, attempt | The clockwork, its laws and their proofs, and one try at a safe |
+| train, laws, gathering, attempt | The clockwork, its laws and their proofs, and one try at a safe |
 | forecast, chart, solver, hints | What a turn will do, and the best turns to make |
 | safe, showpieces, workshop, choice, progress | The safes, and what's been won |
 | layout, outlines, grip, words, music | Geometry, dragging, wording and notes, as plain functions |
