@@ -63,7 +63,7 @@ By examples and random inputs:
 
 Nothing checks the colors, the timing of animations, or how the notes sound. Lamps and gold bands are only checked by their classes.
 
-As it runs, the page checks that each pin is in its slot, that a saved best has one to three stars, and that the solver has a plan for a safe before the workshop hands it over.
+As it runs, the page checks that a best that it reads back has one to three stars, and that the solver has a plan for a safe before the workshop hands it over.
 
 ## The code
 It's all in site/src.

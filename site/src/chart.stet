@@ -15,7 +15,7 @@ pub fn Chart.new(train: Train) -> Chart {
   claim every index in 0..train.wheels.size { result.rows.any(row => row.index == index) }
   claim every row in result.rows { tells_of_its_wheel(row, train, result.span) }
   claim every at in 1..result.rows.size {
-    result.rows[at - 1].outlook.total_slack() >= result.rows[at].outlook.total_slack()
+    band_width(result.rows[at - 1]) >= band_width(result.rows[at])
   }
 
   span = span_for(train)
@@ -30,6 +30,8 @@ pub fn Chart.new(train: Train) -> Chart {
   rows.sort_by(row => -row.outlook.total_slack())
   Chart { span, rows }
 }
+
+spec fn band_width(row: Row) -> Int { row.outlook.rest_to - row.outlook.rest_from }
 
 spec fn tells_of_its_wheel(row: Row, train: Train, span: Size) -> Bool {
   row.index < train.wheels.size
