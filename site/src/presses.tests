@@ -1,4 +1,4 @@
-import test_tabs { BrowserTab, css, open_blank_tab, open_tab, wait }
+import test_tabs { BoundingBox, BrowserTab, css, open_blank_tab, open_tab, wait }
 import ./browsing { is_bar_down, logged_turns, play }
 
 with test_tabs
@@ -42,4 +42,124 @@ test "a double click in the cabinet makes no turn on the safe that it chose" {
   tab.click("Cabinet")
   double_click(tab, css("a[href$=sleeping_cat]"))
   expect tab.texts(css("h2")) == ["The Sleeping Cat"] and logged_turns(tab).is_empty()
+}
+
+// Both windows are tall enough that nothing scrolls.
+type Device = desktop | phone
+
+fn sleeping_cat(device: Device) -> BrowserTab {
+  tab = open_blank_tab()
+  if device == :phone {
+    tab.add_touch_screen()
+    tab.resize(390, 1200)
+  }
+
+  tab.visit("/?safe=sleeping_cat")
+  tab
+}
+
+// The middle of a part of the window, as a place in the topmost layer of the page.
+fn middle(tab: BrowserTab, box: BoundingBox) -> (Text, F64, F64) {
+  layer = css(if tab.count(css("dialog")) > 0 { "dialog" } else { "html" })
+  frame = tab.bounding_box(layer)
+  (layer, box.x + box.width / 2.0 - frame.x, box.y + box.height / 2.0 - frame.y)
+}
+
+fn point_at(tab: BrowserTab, box: BoundingBox) {
+  (layer, x, y) = middle(tab, box)
+  tab.point_at(layer, x, y)
+}
+
+// Presses whatever is there now.
+fn press(tab: BrowserTab, device: Device, box: BoundingBox) {
+  if device == :phone {
+    (layer, x, y) = middle(tab, box)
+    tab.finger_down(layer, x, y)
+    tab.finger_up()
+  } else {
+    point_at(tab, box)
+    tab.pointer_down()
+    tab.pointer_up()
+
+    // The mouse may now be over the forecast, and previewing a turn is fine.
+    point_at(tab, box)
+  }
+
+  wait(120ms)
+}
+
+fn expect_no_more_from_pressing(tab: BrowserTab, device: Device, box: BoundingBox) {
+  after_one = tab.screen()
+  for _ in 0..3 { press(tab, device, box) }
+  expect tab.screen() == after_one
+}
+
+test "wherever the forecast is pressed to open a safe, and however often, that's all that happens" {
+  set_time_limit(2m)
+  device = each(Device.desktop, :phone)
+  tab = sleeping_cat(device)
+  play(tab, [7, -6, 2])
+
+  // The chart is 62 columns wide, so this is the turn of one click clockwise.
+  lane = tab.bounding_boxes(css(".lane"))[each(0..5)]
+  column = BoundingBox { ..lane, x: lane.x + lane.width / 62.0 }
+  press(tab, device, column)
+  expect tab.texts(css("h2")) == ["The Sleeping Cat"] and is_bar_down(tab)
+  expect_no_more_from_pressing(tab, device, column)
+}
+
+table Panel | controls: Str                   | count: Int {
+  victory   | ".victory :is(a, button)"       | 2
+  cabinet   | "dialog.cabinet :is(a, button)" | 18
+  help      | "dialog.help :is(a, button)"    | 1
+}
+
+fn expect_one_press_to_count(device: Device, panel: Panel, index: Int) {
+  tab = sleeping_cat(device)
+  match panel {
+    :victory => play(tab, [7, -6, 3])
+    :cabinet => tab.click("Cabinet")
+    :help => tab.click("How to play")
+  }
+
+  controls = tab.bounding_boxes(css(panel.controls))
+  expect controls.size == panel.count
+  press(tab, device, controls[index])
+  expect tab.count(css(panel.controls)) == 0
+  expect_no_more_from_pressing(tab, device, controls[index])
+}
+
+test "quick clicks on any control that then goes do just what the first one did" {
+  set_time_limit(5m)
+  panel = Panel.all[each(0..Panel.all.size)]
+  expect_one_press_to_count(:desktop, panel, each(0..panel.count))
+}
+
+test "quick taps on any control that then goes do just what the first one did" {
+  set_time_limit(5m)
+  panel = Panel.all[each(0..Panel.all.size)]
+  expect_one_press_to_count(:phone, panel, each(0..panel.count))
+}
+
+test "every quick press counts on a button that stays" {
+  device = each(Device.desktop, :phone)
+  tab = sleeping_cat(device)
+  for (button, presses) in [("One click counterclockwise", 5), ("Undo click", 2), ("Sound", 2)] {
+    box = tab.bounding_box(button)
+    for _ in 0..presses { press(tab, device, box) }
+  }
+
+  expect logged_turns(tab) == ["3 clicks counterclockwise"]
+  expect tab.attribute("Sound", "aria-pressed") == "true"
+}
+
+test "what took a control's place can be pressed after a pause" {
+  device = each(Device.desktop, :phone)
+  tab = sleeping_cat(device)
+  play(tab, [7, -6, 3])
+  again = tab.bounding_box("Play again")
+  press(tab, device, again)
+  wait(200ms)
+  press(tab, device, again)
+  expect logged_turns(tab).size == 1
 }
