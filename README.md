@@ -29,6 +29,7 @@ Decided here:
 - Par is the fewest changes that open the safe. Opening it earns one star, coming within two changes of par earns two, and par without a hint earns three. Starting over forgets the hint.
 - The browser saves the best result for each safe, and whether the sound is on. It doesn't save an attempt that's under way.
 - Any other control stops a long turn where it is. A press on the forecast only stops it, and makes no new turn. A double click there counts as one press, if its second comes at the same spot within a quarter of a second.
+- If a press makes its control go, as opening a safe or closing a dialog does, the rest of that tap or double click does nothing to what takes its place.
 - A safe's name or number always gives the same safe, in every release, since links and saved bests go by it.
 - An address that names no safe shows the first one that hasn't been opened. Back leads to the safe before, locked again, whatever its address was.
 
@@ -57,7 +58,7 @@ By examples and random inputs:
 
 - **Hints.** From the middle of an attempt, following them opens the safe in the changes promised. The solver is also compared with the plain search on random trains.
 - **Everything on the screen.** Page tests read back the wheels, pins, belts, chart and score, and play through the cabinet. They measure the picture to see that the bar's fingers rest on the rims until the last click and then fall into the notches, that notches and pins are seen at their angles, and that the door swings clear.
-- **Input:** drags, touches, double clicks, and every button and key in the middle of a long turn.
+- **Input:** drags, touches, double clicks, every button and key in the middle of a long turn, and quick presses on each control that then goes.
 - **Addresses and saving:** Back and Forward, reloads, two tabs, what a hint costs, and saves that are old, damaged or refused.
 - **Sound:** the choice of notes, and that none is played while it's off.
 
@@ -74,7 +75,7 @@ It's all in site/src.
 | forecast, chart, solver, hints | What a turn will do, and the best turns to make |
 | safe, showpieces, workshop, choice, progress | The safes, and what's been won |
 | layout, outlines, grip, words, music | Geometry, dragging, wording and notes, as plain functions |
-| game, keys, sound | The page's state |
+| game, keys, presses, sound | The page's state |
 | app, case, clockwork, dial, bench, planner, victory, cabinet, treasures, help | The views, each with its own style sheet |
 
 It uses Stet's look, icons, dialogs and shortcuts. It leaves out extra/undo, because the log of turns already is the history, and its claims cover undoing. It leaves out extra/gestures and extra/zoomable, because they pan and zoom, and a dial has to be turned.

@@ -1,4 +1,5 @@
 // The page's frame: the safe on one side, and the bench on the other.
+import browser
 import icons { Icon }
 import site
 import ./bench { Briefing, Score, Tools, TurnLog }
@@ -8,13 +9,14 @@ import ./game
 import ./help { Help }
 import ./keys
 import ./planner { Planner }
+import ./presses
 import ./sound
 import ./victory { Victory }
 
 const config = site.Config { base: "./" }
 
 view Page() {
-  <div class="page" on.keydown={keys.press(event)}>
+  <div class="page" on.mount={presses.catch_strays(element)} on.keydown={keys.press(event)}>
     <title>"{game.choice.title()} · The Glass Clockwork Safe"</title>
     <TopBar/>
     <main>

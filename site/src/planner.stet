@@ -1,15 +1,12 @@
 // Draws the forecast chart, on which a long turn can be tried out and then made.
 import ./chart { Chart, Row }
 import ./game
+import ./presses { double_click_reach, double_click_time }
 import ./words
 
 // How near a landing has to be to catch the pointer, in pixels.
 const mouse_snap = 6.0
 const finger_snap = 14.0
-
-// Two presses are a double click if they're this near in time, and in pixels.
-const double_click_time = 250ms
-const double_click_reach = 14.0
 
 live chart = Chart(game.attempt.train)
 
