@@ -1,5 +1,5 @@
-import test_tabs { BrowserTab, css, open_tab }
-import ./browsing { is_bar_down, logged_turns, notch_angles, play, score }
+import test_tabs { BrowserTab, css, open_tab, wait }
+import ./browsing { is_bar_down, logged_turns, notch_angles, play, score, turn }
 import ./showpieces { Showpiece }
 import ./solver
 
@@ -104,4 +104,13 @@ test "the whole cabinet can be played through at par, and leads on to the worksh
   }
 
   expect tab.texts(css("h2")) == ["Safe No. 7000"]
+}
+
+test "on a phone, the bar is still in sight when it drops" {
+  tab = open_tab("/?safe=tea_caddy")
+  tab.resize(390, 664)
+  turn(tab, 5)
+  turn(tab, -2)
+  wait(500ms)
+  expect is_bar_down(tab) and tab.bounding_box(css(".beam")).y >= 0.0
 }
