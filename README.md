@@ -30,6 +30,7 @@ Decided here:
 - The browser saves the best result for each safe, and whether the sound is on. It doesn't save an attempt that's under way.
 - Any other control stops a long turn where it is. A press on the forecast only stops it, and makes no new turn. A double click there counts as one press, if its second comes at the same spot within a quarter of a second.
 - If a press makes its control go, as opening a safe or closing a dialog does, the rest of that tap or double click does nothing to what takes its place.
+- The page holds still while a safe opens. If the stars are then out of sight, it scrolls to them.
 - A safe's name or number always gives the same safe, in every release, since links and saved bests go by it.
 - An address that names no safe shows the first one that hasn't been opened. Back leads to the safe before, locked again, whatever its address was.
 
@@ -57,7 +58,7 @@ For all twelve safes and all 5,000 of the workshop's:
 By examples and random inputs:
 
 - **Hints.** From the middle of an attempt, following them opens the safe in the changes promised. The solver is also compared with the plain search on random trains.
-- **Everything on the screen.** Page tests read back the wheels, pins, belts, chart and score, and play through the cabinet. They measure the picture to see that the bar's fingers rest on the rims until the last click and then fall into the notches, that notches and pins are seen at their angles, and that the door swings clear.
+- **Everything on the screen.** Page tests read back the wheels, pins, belts, chart and score, and play through the cabinet. They measure the picture to see that the bar's fingers rest on the rims until the last click and then fall into the notches, that notches and pins are seen at their angles, that the door swings clear, and that the safe holds still as it opens in windows of six sizes.
 - **Input:** drags, touches, double clicks, every button and key in the middle of a long turn, and quick presses on each control that then goes.
 - **Addresses and saving:** Back and Forward, reloads, two tabs, what a hint costs, and saves that are old, damaged or refused.
 - **Sound:** the choice of notes, and that none is played while it's off.
