@@ -9,6 +9,9 @@ pub live is_on = @setting.value
 // A browser allows sound only after a click or a key press, so this is made for the first note.
 var audio: AudioContext? = none
 
+// Notes are queued ahead of time, so it isn't enough to start no new ones.
+tested claim @is_on or @audio is none
+
 pub fn toggle() { @setting.set(not @is_on) }
 
 pub fn play(notes: [Note]) {
