@@ -61,7 +61,7 @@ By examples and random inputs:
 - **Everything on the screen.** Page tests read back the wheels, pins, belts, chart and score, and play through the cabinet. They measure the picture to see that the bar's fingers rest on the rims until the last click and then fall into the notches, that notches and pins are seen at their angles, that the door swings clear, and that the safe holds still as it opens in windows of six sizes.
 - **Input:** drags, touches, double clicks, every button and key in the middle of a long turn, and quick presses on each control that then goes.
 - **Addresses and saving:** Back and Forward, reloads, two tabs, what a hint costs, and saves that are old, damaged or refused.
-- **Sound:** the choice of notes, and that none is played while it's off.
+- **Sound:** the choice of notes, that none is queued while it's off, and that the page lets go of its audio when it's turned off, here or in another tab.
 
 Nothing checks the colors, the timing of animations, or how the notes sound. Lamps and gold bands are only checked by their classes.
 

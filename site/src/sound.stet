@@ -3,7 +3,7 @@ import browser
 import storage
 import ./music { Note }
 
-live setting = storage.slot("sound", true)
+live setting = storage.slot("sound", true, on.outside_change: hush_if_off())
 pub live is_on = @setting.value
 
 // A browser allows sound only after a click or a key press, so this is made for the first note.
@@ -12,7 +12,20 @@ var audio: AudioContext? = none
 // Notes are queued ahead of time, so it isn't enough to start no new ones.
 tested claim @is_on or @audio is none
 
-pub fn toggle() { @setting.set(not @is_on) }
+pub fn toggle() {
+  @setting.set(not @is_on)
+  hush_if_off()
+}
+
+action hush_if_off() {
+  overlap if running
+
+  if @is_on { return }
+  context = @audio.take() else return
+
+  // That only fails if the browser has closed it already.
+  await context.close() catch _ { return }
+}
 
 pub fn play(notes: [Note]) {
   if not @is_on or not window.supports("AudioContext") { return }
