@@ -256,3 +256,14 @@ test "a finger slides to aim and lifts to turn, unless the touch is canceled" {
   wait(2s)
   expect logged_turns(tab) == ["9 clicks counterclockwise"]
 }
+
+test "a second finger makes the turn that it picked, and not the one under the first" {
+  tab = open_tab("/")
+  tab.finger_down(css(".plot"), column_x(tab, -15), 10.0)
+  tab.finger_down(css(".plot"), column_x(tab, 6), 10.0, finger: 2)
+  tab.finger_move(css(".plot"), column_x(tab, -17), 10.0)
+  tab.finger_up(finger: 2)
+  tab.finger_up()
+  wait(2s)
+  expect logged_turns(tab) == ["6 clicks clockwise"]
+}
