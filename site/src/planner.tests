@@ -267,3 +267,28 @@ test "a second finger makes the turn that it picked, and not the one under the f
   wait(2s)
   expect logged_turns(tab) == ["6 clicks clockwise"]
 }
+
+type Meddling = finger_slides | finger_slides_off | finger_lifts | mouse_passes
+
+fn meddle(tab: BrowserTab, meddling: Meddling) {
+  match meddling {
+    :finger_slides => tab.finger_move(css(".plot"), column_x(tab, -4), 10.0)
+    :finger_slides_off => tab.finger_move(css(".plot"), -20.0, 10.0)
+    :finger_lifts => tab.finger_up()
+    :mouse_passes => {
+      point_at_turn(tab, 13)
+      tab.hover(css("h1"))
+    }
+  }
+}
+
+test "whatever other pointers do, the last one to press has its turn previewed and made" {
+  set_time_limit(2m)
+  tab = open_tab("/")
+  tab.finger_down(css(".plot"), column_x(tab, -15), 10.0)
+  tab.finger_down(css(".plot"), column_x(tab, 6), 10.0, finger: 2)
+  meddle(tab, Meddling.all[each(0..Meddling.all.size)])
+  expect caption(tab) == "Turning 6 clicks clockwise leaves nothing set."
+  tab.finger_up(finger: 2)
+  expect log_at_rest(tab) == "6"
+}
