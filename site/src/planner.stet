@@ -18,7 +18,7 @@ fn aim(event: PointerEvent) {
 }
 
 pub view Planner() {
-  // The pointer that went down on the chart. Letting it go makes the turn.
+  // The last pointer to go down on the chart. It alone aims, and letting it go makes the turn.
   var pressed_by: Int? = none
 
   // Where a turn has only just been started or stopped. A second press there means nothing more.
@@ -31,6 +31,8 @@ pub view Planner() {
     await sleep(double_click_time)
     @just_picked_x = none
   }
+
+  fn may_aim(event: PointerEvent) -> Bool { @pressed_by is none or @pressed_by == event.id }
 
   fn press(event: PointerEvent) {
     if event.button != 0 { return }
@@ -61,9 +63,9 @@ pub view Planner() {
     <div
       class="plot"
       on.pointerdown={press(event)}
-      on.pointermove={aim(event)}
+      on.pointermove={if may_aim(event) { aim(event) }}
       on.pointerup={release(event)}
-      on.pointerleave={game.aim_at(none)}
+      on.pointerleave={if may_aim(event) { game.aim_at(none) }}
       on.pointercancel={
         @pressed_by = none
         game.aim_at(none)
