@@ -50,3 +50,13 @@ test "a second finger is ignored, and a canceled touch lets go" {
   tab.cancel_touch()
   expect tab.count(css(".held")) == 0
 }
+
+// A context menu can take the mouse in the middle of a drag, and the page then hears no release.
+test "the dial lets go of a mouse whose release it never heard" {
+  tab = open_tab("/")
+  sweep(tab, [0.0])
+  tab.pointer_down()
+  tab.fire_event(css(".handle"), "lostpointercapture")
+  sweep(tab, [50.0])
+  expect notch_angles(tab) == [60, 120, 180]
+}
