@@ -163,3 +163,22 @@ test "what took a control's place can be pressed after a pause" {
   press(tab, device, again)
   expect logged_turns(tab).size == 1
 }
+
+test "once a press has been taken away, that pointer turns nothing" {
+  set_time_limit(2m)
+  surface = css(each(".handle", ".plot"))
+  tab = open_tab("/")
+  tab.point_at(surface, 90.0, 10.0)
+  tab.pointer_down()
+  tab.fire_event(surface, each("pointercancel", "lostpointercapture"))
+  tab.point_at(surface, 160.0, 60.0)
+  tab.pointer_up()
+  expect logged_turns(tab).is_empty()
+
+  // The next press works as usual.
+  tab.point_at(surface, 90.0, 10.0)
+  tab.pointer_down()
+  tab.point_at(surface, 160.0, 60.0)
+  tab.pointer_up()
+  expect logged_turns(tab).size == 1
+}
