@@ -1,4 +1,5 @@
 // The controls that lie over the picture: a handle on the dial, and a button on each side of it.
+import browser
 import icons { Icon }
 import ./attempt { Direction }
 import ./game
@@ -7,6 +8,10 @@ import ./layout { Point }
 
 fn hand_at(event: PointerEvent) -> Point {
   Point { x: 2.0 * event.x / event.width - 1.0, y: 2.0 * event.y / event.height - 1.0 }
+}
+
+fn is_pressed(event: PointerEvent) -> Bool {
+  browser.event_of(event.handle)?.as<MouseEvent>()?.buttons != 0
 }
 
 pub view DialControls() {
@@ -19,6 +24,8 @@ pub view DialControls() {
   }
 
   fn follow(event: PointerEvent) {
+    // If a press is taken away before it has moved, this is the only sign of it.
+    if not is_pressed(event) { return let_go(event) }
     if edit @grip is some(held) and held.pointer == event.id {
       game.turn(held.move_to(hand_at(event)))
     }
@@ -41,6 +48,7 @@ pub view DialControls() {
       on.pointermove={follow(event)}
       on.pointerup={let_go(event)}
       on.pointercancel={let_go(event)}
+      on.lostpointercapture={let_go(event)}
     ></div>
     <ClickButton direction={:clockwise}/>
   </div>

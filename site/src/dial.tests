@@ -56,7 +56,9 @@ test "the dial lets go of a mouse whose release it never heard" {
   tab = open_tab("/")
   sweep(tab, [0.0])
   tab.pointer_down()
-  tab.fire_event(css(".handle"), "lostpointercapture")
+
+  // A move that's fired like this has no button down.
+  tab.fire_event(css(".handle"), each("lostpointercapture", "pointermove"))
   sweep(tab, [50.0])
   expect notch_angles(tab) == [60, 120, 180]
 }

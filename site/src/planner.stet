@@ -70,6 +70,7 @@ pub view Planner() {
         @pressed_by = none
         game.aim_at(none)
       }
+      on.lostpointercapture={if @pressed_by == event.id { @pressed_by = none }}
     >
       for row in @chart.rows { <Lane row={row}/> }
       <Needles/>
