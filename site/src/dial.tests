@@ -59,6 +59,6 @@ test "the dial lets go of a mouse whose release it never heard" {
 
   // A move that's fired like this has no button down.
   tab.fire_event(css(".handle"), each("lostpointercapture", "pointermove"))
-  sweep(tab, [50.0])
+  sweep(tab, [50.0, 100.0])
   expect notch_angles(tab) == [60, 120, 180]
 }
