@@ -14,6 +14,17 @@ It's written in Stet, whose pages are experimental. It has only been tried in Ch
     stet prove
     stet release        # writes the site to site/dist
 
+## Questions for the owner
+SPEC.md is silent on each of these, so they're as they were first built.
+
+1. **Should an attempt that's under way be kept?** A reload, Back or another safe loses it, and so does R or Start over, which can't be undone. The log of turns could be saved for each safe.
+2. **Should Start over forget a hint?** A player can read the hints, start over and copy them for three stars. The hint could be saved with the safe, but then its third star would be gone for good.
+3. **Should the address always name the safe?** Win at the bare address, paste in a friend's link and go Back, and a page that's loaded afresh shows the next safe. Each new link also has to call `game.mark_place()`, and nothing forces that. Naming the safe as the page opens would mend both, but a bookmark would then stay on that safe.
+4. **Is a quarter of a second enough for a double click?** On the forecast, a slower one stops a long turn partway, or makes a turn of one click twice. Many systems allow half a second. `double_click_time` could too, but a turn then couldn't be stopped from the same spot in its first eight clicks.
+5. **Should the keyboard be able to aim on the forecast?** It can make any turn and undo it, but only a pointer gets the preview, and a long turn in one press.
+6. **Should the workshop use its saved bests?** They're never shown, and an order is drawn at random, so it may be a safe that's been opened, or the one on the bench.
+7. **Should one damaged best spare the others?** If any can't be read, the page starts with none, and keeps the old text under `progress.unread`. The page never writes such a best itself.
+
 ## The rules
 From SPEC.md:
 
@@ -29,10 +40,11 @@ Decided here:
 - Par is the fewest changes that open the safe. Opening it earns one star, coming within two changes of par earns two, and par without a hint earns three. Starting over forgets the hint.
 - The browser saves the best result for each safe, and whether the sound is on. It doesn't save an attempt that's under way.
 - Any other control stops a long turn where it is. A press on the forecast only stops it, and makes no new turn. A double click there counts as one press, if its second comes at the same spot within a quarter of a second.
+- The first finger on the dial holds it, and the last one on the forecast aims it. A press that the browser takes away makes no further turn.
 - If a press makes its control go, as opening a safe or closing a dialog does, the rest of that tap or double click does nothing to what takes its place.
 - The page holds still while a safe opens. If the stars are then out of sight, it scrolls to them.
 - A safe's name or number always gives the same safe, in every release, since links and saved bests go by it.
-- An address that names no safe shows the first one that hasn't been opened. Back leads to the safe before, locked again, whatever its address was.
+- An address that names no safe shows the first one that hasn't been opened. After a move by the page's own links and buttons, Back leads to the safe before, locked again, whatever its address was.
 
 ## What's proved
 These hold for every train of wheels, in any call that returns, which one that overflows a 64-bit number doesn't. They're about the plain functions that the page calls. That it passes them the right values, and draws their answers, is only tested.
@@ -59,7 +71,7 @@ By examples and random inputs:
 
 - **Hints.** From the middle of an attempt, following them opens the safe in the changes promised. The solver is also compared with the plain search on random trains.
 - **Everything on the screen.** Page tests read back the wheels, pins, belts, chart and score, and play through the cabinet. They measure the picture to see that the bar's fingers rest on the rims until the last click and then fall into the notches, that notches and pins are seen at their angles, that the door swings clear, and that the safe holds still as it opens in windows of six sizes.
-- **Input:** drags, touches, double clicks, every button and key in the middle of a long turn, and quick presses on each control that then goes.
+- **Input:** drags, touches, second fingers, lost presses, double clicks, every button and key in the middle of a long turn, and quick presses on each control that then goes.
 - **Addresses and saving:** Back and Forward, reloads, two tabs, what a hint costs, and saves that are old, damaged or refused.
 - **Sound:** the choice of notes, that none is queued while it's off, and that the page lets go of its audio when it's turned off, here or in another tab.
 
