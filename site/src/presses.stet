@@ -1,5 +1,6 @@
 // Keeps a press from falling through to whatever has just taken its control's place. That could be
 // the second press of a double click, or the click that a browser sends after a finger has lifted.
+// Stet does this between two buttons, but not where one of the controls is the forecast.
 import browser
 import ./layout { Point }
 
