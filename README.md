@@ -4,6 +4,7 @@ A puzzle in a web page. One dial drives a branching train of glass wheels, and e
 
 - **Turn the dial** by dragging it, with the buttons beside it, or with ← and →.
 - **Plan with the forecast.** A dot is a turn that would set a wheel, and a band covers the turns that would leave it still. Point at a turn to preview it, and pick it to make it.
+- **Switch on Planning** to write several turns down, read what each would do, change them and then run them.
 - **Undo is free,** by the click or by the turn. A hint gives the next turn of a best plan.
 - **The cabinet** has twelve safes, and its workshop makes 5,000 more. Each has its own address, such as `?safe=orrery` or `?safe=6042`.
 
@@ -13,17 +14,6 @@ It's written in Stet, whose pages are experimental. It has only been tried in Ch
     stet test           # some of the tests need Chromium
     stet prove
     stet release        # writes the site to site/dist
-
-## Questions for the owner
-SPEC.md is silent on each of these, so they're as they were first built.
-
-1. **Should an attempt that's under way be kept?** A reload, Back or another safe loses it, and so does R or Start over, which can't be undone. The log of turns could be saved for each safe.
-2. **Should Start over forget a hint?** A player can read the hints, start over and copy them for three stars. The hint could be saved with the safe, but then its third star would be gone for good.
-3. **Should the address always name the safe?** Win at the bare address, paste in a friend's link and go Back, and a page that's loaded afresh shows the next safe. Each new link also has to call `game.mark_place()`, and nothing forces that. Naming the safe as the page opens would mend both, but a bookmark would then stay on that safe.
-4. **Is a quarter of a second enough for a double click?** On the forecast, a slower one stops a long turn partway, or makes a turn of one click twice. Many systems allow half a second. `double_click_time` could too, but a turn then couldn't be stopped from the same spot in its first eight clicks.
-5. **Should the keyboard be able to aim on the forecast?** It can make any turn and undo it, but only a pointer gets the preview, and a long turn in one press.
-6. **Should the workshop use its saved bests?** They're never shown, and an order is drawn at random, so it may be a safe that's been opened, or the one on the bench.
-7. **Should one damaged best spare the others?** If any can't be read, the page starts with none, and keeps the old text under `progress.unread`. The page never writes such a best itself.
 
 ## The rules
 From SPEC.md:
@@ -37,14 +27,35 @@ Decided here:
 - The bar drops on the very click that aligns the last notch, even in the middle of a long turn, and then holds the dial. Otherwise a long turn could pass an opening that single clicks would stop at.
 - The first turn isn't a change of direction, and nor is carrying on after a pause. Undo rewinds the attempt, and isn't a turn.
 - Wheels have 8, 12 or 16 clicks to a lap. One click of a driver is always one click of its pin.
-- Par is the fewest changes that open the safe. Opening it earns one star, coming within two changes of par earns two, and par without a hint earns three. Starting over forgets the hint.
-- The browser saves the best result for each safe, and whether the sound is on. It doesn't save an attempt that's under way.
+- Par is the fewest changes that open the safe. Opening it earns one star, coming within two changes of par earns two, and par without a hint earns three. Starting over forgets the hint, so hints can be read and then copied for three stars.
+- The browser saves the best result for each safe, and whether the sound is on. It doesn't save an attempt that's under way: a reload, Back or another safe loses it, and so does R or Start over, which can't be undone.
 - Any other control stops a long turn where it is. A press on the forecast only stops it, and makes no new turn. A double click there counts as one press, if its second comes at the same spot within a quarter of a second.
 - The first finger on the dial holds it, and the last one on the forecast aims it. A press that the browser takes away makes no further turn.
 - If a press makes its control go, as opening a safe or closing a dialog does, the rest of that tap or double click does nothing to what takes its place.
 - The page holds still while a safe opens. If the stars are then out of sight, it scrolls to them.
 - A safe's name or number always gives the same safe, in every release, since links and saved bests go by it.
 - An address that names no safe shows the first one that hasn't been opened. After a move by the page's own links and buttons, Back leads to the safe before, locked again, whatever its address was.
+
+The plan:
+
+- **What the plan says is what happens.** Running it, in one go or with stops, gives the wheels, the count of changes and the opening click that it showed.
+- **Writing or editing it** never moves a wheel or a pin, drops the bar, sounds a note or earns a star. It's free, and isn't a hint.
+- It has up to 20 lines, each a direction and 1 to 99 whole clicks. A bad number or a 21st line is refused with the reason, and changes nothing. Lines are never merged.
+- Clicks are typed as digits, with no sign, and keys in that field fire no shortcut. A line follows its field at each key. While the text is bad, the line is as it was before the typing began, and Enter or leaving the field refuses it.
+- It starts from the wheels as they stand. Each line reads which wheels would be set after it, and the changes so far, counting those already made, marked when over par. A line that opens the safe says on which click, and later ones are never reached.
+- Planning is off at first and after a reload, and otherwise stays as it's left. Switching it off keeps the lines.
+- While it's on, the forecast and the ghost notches look from the end of the selected line, or from the real wheels if there's none. A turn that's picked or typed goes in after that line, or else first, and is selected. From where the safe would be open, there's nothing to pick.
+- Editing a line doesn't select it. When the selected line is deleted or has been run, the one before it is selected, if there is one.
+- **Run plan** makes ordinary turns at a long turn's pace, and each click comes off the plan as it's made. Whatever stops a long turn stops the run, as do Stop, an edit, selecting a line and going into a field. The rest stays to be run.
+- **Revise** moves all the log's turns to the front of the plan, as if they'd been undone, so a hint still counts. If they wouldn't fit, it's refused with the reason, and changes nothing. An open safe can't be revised.
+- Turning by hand, Undo and Start over leave the lines as written. A hint is about the real safe, so the forecast only marks it while it looks from the real wheels.
+- Opening the safe, going to another or reloading empties the plan, and none can be written while the safe is open.
+
+## Limits
+- The address only names the safe once the page's own links or buttons have been used, so a bookmark of the bare address moves on with the player. Win there, paste in another link and go Back, and a page that's loaded afresh shows the next safe. Any new link in the page has to call `game.mark_place()`.
+- A double click that's slower than a quarter of a second is two presses. On the forecast, it stops a long turn partway, makes a turn of one click twice, or puts two lines in the plan.
+- The workshop's bests are saved, but never shown. An order is drawn at random, so it may be a safe that's been opened, or the one on the bench.
+- If any saved best can't be read, the page starts with none, and keeps the old text under `progress.unread`. The page never writes such a best itself.
 
 ## What's proved
 These hold for every train of wheels, in any call that returns, which one that overflows a 64-bit number doesn't. They're about the plain functions that the page calls. That it passes them the right values, and draws their answers, is only tested.
