@@ -1,5 +1,5 @@
 // The player's plan: turns that have been written down, and not yet made.
-import ./attempt { Direction }
+import ./attempt { Attempt, Direction, direction_of }
 
 pub const most_lines = 20
 pub const most_clicks = 99
@@ -12,7 +12,7 @@ pub data Line { key id: Int, direction: Direction, clicks: Clicks }
 // The line as a turn of the dial, where clockwise is positive.
 pub fn Line.turn(self) -> Int { @clicks * @direction.step }
 
-pub type Refusal = bad_number | full
+pub type Refusal = bad_number | full | too_many_turns | turn_too_long(clicks: Int) | safe_is_open
 
 pub fn read_clicks(typed: Str) -> Clicks? { Clicks.of(try typed.trim().parse_digits(10)) }
 
@@ -70,4 +70,28 @@ pub fn Plan.delete(edit self, index: Size) {
 
   @lines.remove(index)
   if index < @selected { @selected -= 1 }
+}
+
+// Takes the next click off the plan, for a run to make.
+pub fn Plan.take_click(edit self) -> Direction? {
+  Line { direction, clicks, .. } = try @lines.first()
+  if clicks == 1 { @delete(0) } else { @change(0, direction, clicks - 1) }
+  direction
+}
+
+// Undoes every turn of the attempt, and writes them at the front of the plan.
+pub fn Plan.revise(edit self, edit attempt: Attempt) {
+  if attempt.is_open() { fail Refusal.safe_is_open }
+  if attempt.turns.size + @lines.size > most_lines { fail Refusal.too_many_turns }
+  for turn in attempt.turns {
+    if turn.clicks.abs() > most_clicks { fail Refusal.turn_too_long(turn.clicks) }
+  }
+
+  while not attempt.turns.is_empty() {
+    clicks = attempt.turns[attempt.turns.size - 1].clicks
+    attempt.undo_turn()
+    @lines.insert(0, Line { id: @next_id, direction: direction_of(clicks), clicks: clicks.abs() })
+    @next_id += 1
+    if @selected > 0 { @selected += 1 }
+  }
 }

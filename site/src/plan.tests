@@ -1,13 +1,7 @@
-import ./attempt { direction_of }
+import ./samples { written }
+import ./showpieces { Showpiece }
 
 fn Plan.turns(self) -> List<Int> { @lines.map(line => line.turn()) }
-
-fn written(turns: [Int]) -> Plan {
-  var plan = Plan()
-  for clicks in turns { plan.add(direction_of(clicks), clicks.abs()) }
-
-  plan
-}
 
 test read_clicks {
   "1"    => 1
@@ -47,4 +41,51 @@ test "a 21st line is refused" {
   var plan = written(List.filled(20, 1))
   expect plan.add(:clockwise, 2) fails Refusal.full
   expect plan == written(List.filled(20, 1))
+}
+
+test "clicks come off the front one at a time" {
+  var plan = written([-2, 1])
+  expect plan.take_click() == :counterclockwise and plan.turns() == [-1, 1] and plan.selected == 2
+  expect plan.take_click() == :counterclockwise and plan.turns() == [1] and plan.selected == 1
+  expect plan.take_click() == :clockwise and plan.turns().is_empty() and plan.selected == 0
+  expect plan.take_click() is none
+}
+
+fn orrery_after(turns: [Int]) -> Attempt {
+  var attempt = Attempt(Showpiece.orrery.safe().train)
+  for clicks in turns { attempt.turn(clicks) }
+
+  attempt
+}
+
+test "revising puts the log in front, rewinds the safe and keeps the selection with its line" {
+  var plan = written([-4, 5]), attempt = orrery_after([99, -2])
+  (before, after) = each((0, 0), (1, 3))
+  plan.select(before)
+  plan.revise(edit attempt)
+  expect plan.turns() == [99, -2, -4, 5] and plan.selected == after
+  expect attempt == orrery_after([])
+  expect Set.of(plan.lines.map(line => line.id)).size == 4
+}
+
+test "revising can just fill the plan" {
+  var plan = written(List.filled(18, 1)), attempt = orrery_after([1, -1])
+  plan.revise(edit attempt)
+  expect plan.lines.size == 20
+}
+
+const refused_logs: List<(List<Int>, Refusal)> = [
+  ([1, -1, 1], :too_many_turns),
+  ([100, -1], :turn_too_long(100)),
+  ([1, -100], :turn_too_long(-100)),
+  ([23, -2], :safe_is_open),
+]
+
+test "a refused revision changes nothing" {
+  (log, reason) = refused_logs[each(0..refused_logs.size)]
+  var plan = written(List.filled(18, 1)), attempt = orrery_after(log)
+  var refusal: Refusal? = none
+  plan.revise(edit attempt) catch e { refusal = e }
+  expect refusal == reason
+  expect plan == written(List.filled(18, 1)) and attempt == orrery_after(log)
 }

@@ -2,6 +2,7 @@
 import codec
 import sha256
 import ./attempt { Attempt, Direction, direction_of }
+import ./plan { Plan }
 import ./safe { Safe }
 import ./solver
 import ./train { Train, Wheel }
@@ -73,6 +74,14 @@ pub fn opened_by(train: Train, turns: [Int]) -> Train {
   })
 
   Train { wheels }
+}
+
+// A plan of these turns, with its last line selected.
+pub fn written(turns: [Int]) -> Plan {
+  var plan = Plan()
+  for clicks in turns { plan.add(direction_of(clicks), clicks.abs()) }
+
+  plan
 }
 
 // What any safe needs if it's to be drawn, and to be a puzzle.
