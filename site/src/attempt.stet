@@ -137,6 +137,13 @@ pub fn Attempt.turn(edit self, clicks: Int) {
   }
 }
 
+// Where a turn would lead, without making it.
+pub fn Attempt.turned(self, clicks: Int) -> Attempt {
+  var trial = self
+  trial.turn(clicks)
+  trial
+}
+
 pub fn Attempt.can_undo(self) -> Bool { not @turns.is_empty() and not @is_open() }
 
 // Making the turn again would lead back to where the undo began.

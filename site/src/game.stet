@@ -53,13 +53,7 @@ task follow_address {
 
 // The turn that the player is pointing at on the forecast, and where it would lead.
 pub var aim: Int? = none
-pub live preview = if @aim is some(clicks) { some(after_turn(clicks)) } else { none }
-
-fn after_turn(clicks: Int) -> Attempt {
-  var trial = @attempt
-  trial.turn(clicks)
-  trial
-}
+pub live preview = if @aim is some(clicks) { some(@attempt.turned(clicks)) } else { none }
 
 pub fn aim_at(clicks: Int?) {
   @aim = if wind.running or clicks == 0 { none } else { clicks }
