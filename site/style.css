@@ -11,6 +11,7 @@
   --gold-light: #ffe9a8;
   --gold-dark: #7a5413;
   --mist: #b4c3de;
+  --blueprint: #7fd4ff;
   --hairline: #a9dcff2e;
   --click-time: 110ms;
   --case-height: max(26rem, 100svh - 5.25rem);

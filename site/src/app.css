@@ -8,9 +8,17 @@ header button[aria-pressed]:not(:hover) { background: none }
 
 main { display: grid; grid-template-columns: minmax(0, 1fr); gap: 0.9rem; max-width: 40rem; margin-inline: auto }
 .bench { display: grid; grid-template-columns: minmax(0, 1fr); gap: 0.8rem; align-content: start }
+.heading, .mode { grid-area: 1 / 1 }
+.mode { place-self: start end }
 
 @media (width >= 56rem) {
-  main { grid-template: auto 1fr / minmax(0, 1fr) clamp(24rem, 38vw, 36rem); column-gap: 2.25rem; max-width: none }
+  main { grid-template: auto auto 1fr / minmax(0, 1fr) clamp(24rem, 38vw, 36rem); column-gap: 2.25rem; max-width: none }
   main, .bench { row-gap: clamp(0.6rem, 5svh - 1.4rem, 1.4rem) }
   .stage { grid-area: 1 / 1 / 3 / 2 }
+  .heading, .mode { grid-area: 1 / 2 }
+  .bench { grid-area: 2 / 2 / 4 / 3 }
+
+  /* The safe makes room for the plan under it. */
+  .planning { --case-height: max(20rem, 100svh - 24.25rem) }
+  .plan { grid-area: 3 / 1; align-self: start }
 }

@@ -2,12 +2,14 @@
 import browser
 import icons { Icon }
 import site
+import widgets/toasts
 import ./bench { Briefing, Score, Tools, TurnLog }
 import ./cabinet { Cabinet }
 import ./case { Case }
 import ./game
 import ./help { Help }
 import ./keys
+import ./notebook { Notebook, PlanningSwitch }
 import ./planner { Planner }
 import ./presses
 import ./sound
@@ -19,9 +21,11 @@ view Page() {
   <div class="page" on.mount={presses.catch_strays(element)} on.keydown={keys.press(event)}>
     <title>"{game.choice.title()} · The Glass Clockwork Safe"</title>
     <TopBar/>
-    <main>
-      <Briefing/>
+    <main class.planning={game.is_planning}>
+      <Briefing class="heading"/>
+      <PlanningSwitch class="mode"/>
       <div class="stage"><Case key={game.choice.code()}/></div>
+      if game.is_planning { <Notebook class="plan" key={game.choice.code()}/> }
       <div class="bench">
         <Score/>
         if game.is_open {
@@ -33,6 +37,7 @@ view Page() {
         <TurnLog/>
       </div>
     </main>
+    <toasts.ToastList/>
   </div>
 }
 

@@ -3,8 +3,8 @@ import icons { Icon }
 import ./game
 import ./words
 
-pub view Briefing() {
-  <hgroup class="briefing">
+pub view Briefing(...hgroup) {
+  <hgroup class="briefing" ...>
     <p class="eyebrow">{game.choice.shelf()}</p>
     <h2>{game.choice.title()}</h2>
     <p class="lesson">{game.choice.lesson()}</p>

@@ -1,5 +1,5 @@
 // Steps and readings that the page tests share.
-import test_tabs { BrowserTab, css }
+import test_tabs { BrowserTab, css, open_tab }
 
 pub fn turn(tab: BrowserTab, clicks: Int) {
   button = if clicks > 0 { "One click clockwise" } else { "One click counterclockwise" }
@@ -39,3 +39,39 @@ pub fn play(tab: BrowserTab, turns: [Int]) {
     }
   }
 }
+
+pub fn open_planning(safe: Str) -> BrowserTab {
+  tab = open_tab("/?safe={safe}")
+  tab.click("Planning")
+  tab
+}
+
+// Types in a line for each turn, after the selected one.
+pub fn write(tab: BrowserTab, turns: [Int]) {
+  for clicks in turns {
+    direction = css(".notebook form .direction")
+    if tab.name_of(direction).ends_with(" clockwise") != (clicks > 0) { tab.click(direction) }
+    tab.type("Clicks of new line", "{clicks.abs()}")
+    tab.click(css(".notebook .add"))
+  }
+}
+
+// The plan's lines, as their controls show them.
+pub fn planned_turns(tab: BrowserTab) -> List<Int> {
+  List.filled_by(tab.count(css(".lines li")), index => {
+    clicks = tab.value("Clicks of line {index + 1}").to_int() else panic("it isn't a number")
+    direction = tab.name_of(css(".lines li:nth-child({index + 1}) .direction"))
+    if direction.ends_with(" clockwise") { clicks } else { -clicks }
+  })
+}
+
+pub fn plan_readings(tab: BrowserTab) -> List<Text> {
+  List.filled_by(tab.count(css(".lines li")), index => {
+    tab.texts(css(".lines li:nth-child({index + 1}) .reading > *")).join(", ")
+  })
+}
+
+pub fn selected_line(tab: BrowserTab) -> List<Text> { tab.texts(css(".line-number[aria-pressed=true]")) }
+
+// Each toast's words, without its button.
+pub fn refusals(tab: BrowserTab) -> List<Text> { tab.texts(css(".toast")).map(text => text.replace(" ×", "")) }

@@ -1,15 +1,19 @@
 // The safe that's on the bench, and everything that the player can do to it.
 import router
 import storage
-import ./attempt { Attempt, direction_of }
+import widgets/toasts
+import ./attempt { Attempt, Direction, direction_of }
 import ./choice { Choice }
 import ./hints { Hint, hint_for }
 import ./music
+import ./plan { Clicks, Plan, Refusal }
+import ./readings
 import ./progress { Best, Progress, stars_for }
 import ./safe { Safe }
 import ./showpieces { Showpiece }
 import ./solver
 import ./sound
+import ./words
 
 const click_time = 65ms
 const settling_time = 250ms
@@ -23,12 +27,17 @@ live as_made = @choice.safe()
 pub var attempt = Attempt(@as_made.train)
 pub var hint: Hint? = none
 pub var was_hinted = false
+pub var plan = Plan()
+pub var is_planning = false
 
 pub live par = solver.solve(@as_made.train)?.changes else panic("every safe can be opened")
 pub live safe = Safe { ..@as_made, train: @attempt.train }
 pub live is_open = @attempt.is_open()
 pub live stars = stars_for(@attempt.changes(), @par, @was_hinted)
 pub live dial_position = @attempt.dial_position()
+pub live stages = readings.rehearse(@attempt, @plan.lines)
+
+tested claim not @is_open or @plan.lines.is_empty()
 
 pub live is_address_unknown = @address is some(code) and Choice.parse(code) is none
 
@@ -48,6 +57,7 @@ task follow_address {
 
   if requested() == @choice { return }
   @choice = requested()
+  @plan = Plan()
   start_over()
 }
 
@@ -65,7 +75,10 @@ fn advance(clicks: Int) {
   @attempt.turn(clicks)
   sound.play(music.notes_for(before, @attempt.train))
   @hint = @hint?.after(clicks)
-  if @is_open { record_opening() }
+  if @is_open {
+    @plan = Plan()
+    record_opening()
+  }
 }
 
 fn record_opening() {
@@ -122,4 +135,37 @@ pub fn ask_for_hint() {
   catch_dial()
   @hint = hint_for(@attempt)
   if @hint is not none { @was_hinted = true }
+}
+
+pub fn switch_planning(is_on: Bool) {
+  catch_dial()
+  @is_planning = is_on
+}
+
+pub fn refuse(refusal: Refusal) { toasts.show(words.refusal(refusal), kind: :error) }
+
+pub fn select_line(number: Size) {
+  catch_dial()
+  @plan.select(number)
+}
+
+// Returns false if the line was refused.
+pub fn add_line(direction: Direction, clicks: Clicks) -> Bool {
+  catch_dial()
+  @plan.add(direction, clicks) catch refusal {
+    refuse(refusal)
+    return false
+  }
+
+  true
+}
+
+pub fn change_line(index: Size, direction: Direction, clicks: Clicks) {
+  catch_dial()
+  @plan.change(index, direction, clicks)
+}
+
+pub fn delete_line(index: Size) {
+  catch_dial()
+  @plan.delete(index)
 }

@@ -129,6 +129,7 @@ const interruptions: List<(Str, Str)> = [
   ("Cabinet", "5"),
   ("How to play", "5"),
   ("Sound", "5"),
+  ("Planning", "5"),
   ("Hint", "5"),
   ("One click counterclockwise", "6"),
   ("One click clockwise", "5 1"),

@@ -2,7 +2,8 @@
 import ./attempt { Attempt, direction_of }
 import ./chart { Row }
 import ./hints { Hint }
-import ./train { Wheel }
+import ./plan { Refusal, most_clicks, most_lines }
+import ./train { Train, Wheel }
 
 const letters = ["A", "B", "C", "D", "E", "F", "G"]
 
@@ -36,12 +37,40 @@ pub fn outlook(row: Row) -> Text {
 pub fn outcome(before: Attempt, clicks: Int, after: Attempt) -> Text {
   cost = if after.changes() > before.changes() { " It’s a change of direction." } else { "" }
   if after.is_open() { return "Turning {turn(clicks)} opens the safe.{cost}" }
+  "Turning {turn(clicks)} leaves {wheels_set(after.train)}.{cost}"
+}
+
+pub fn wheels_set(train: Train) -> Text {
   var set = List<Text>()
-  for index, wheel in after.train.wheels {
+  for index, wheel in train.wheels {
     if wheel.is_aligned() { set.push(letter(index)) }
   }
 
-  "Turning {turn(clicks)} leaves {listed(set)} set.{cost}"
+  "{listed(set)} set"
+}
+
+pub fn ordinal(number: Int) -> Text {
+  if number % 100 is 11..=13 { return "{number}th" }
+  match number % 10 {
+    1 => "{number}st"
+    2 => "{number}nd"
+    3 => "{number}rd"
+    else => "{number}th"
+  }
+}
+
+expect [1, 2, 3, 4, 11, 12, 13, 21, 22, 23, 90].map(ordinal).join(" ")
+  == "1st 2nd 3rd 4th 11th 12th 13th 21st 22nd 23rd 90th"
+
+pub fn refusal(reason: Refusal) -> Text {
+  match reason {
+    :bad_number => "A line needs a whole number of clicks, from 1 to {most_clicks}."
+    :full => "A plan can’t have more than {most_lines} lines."
+    :too_many_turns => "With your turns, the plan would have more than {most_lines} lines."
+    :turn_too_long(clicks) =>
+      "Your turn of {turn(clicks)} won’t fit on a line, which holds up to {most_clicks}."
+    :safe_is_open => "An open safe can’t be revised."
+  }
 }
 
 pub fn advice(hint: Hint, par: Int) -> Text {

@@ -1,0 +1,166 @@
+// Draws the plan: its lines, what each of them would do, and the controls for writing them.
+import icons { Icon }
+import ./attempt { Direction, direction_of }
+import ./game
+import ./plan { Clicks, Line, read_clicks }
+import ./readings { Reading, reading }
+import ./words
+
+pub view PlanningSwitch(...label) {
+  <label class="switch" ...>
+    "Planning"
+    <input
+      type="checkbox"
+      role="switch"
+      checked={game.is_planning}
+      on.change={game.switch_planning(checked)}
+    />
+  </label>
+}
+
+// This stays when the safe opens, since the page has to hold still then.
+pub view Notebook(...section) {
+  <section class="notebook" aria-label="Plan" ...>
+    <fieldset class="controls" disabled={game.is_open}><NewLine/></fieldset>
+    <div class="lines" tabindex="-1">
+      <button
+        class="plain origin"
+        class.selected={game.plan.selected == 0}
+        aria-pressed={game.plan.selected == 0}
+        on.click={game.select_line(0)}
+      >
+        "From the wheels as they stand"
+      </button>
+      <ol>
+        for index, line in game.plan.lines { <Row index={index} line={line}/> }
+      </ol>
+      if game.plan.lines.is_empty() {
+        <p class="blank">
+          if game.is_open {
+            "The safe is open, so there’s nothing to plan."
+          } else {
+            "Pick a turn on the forecast, or type one above. Nothing moves until you run the plan."
+          }
+        </p>
+      }
+    </div>
+  </section>
+}
+
+view NewLine() {
+  var direction = Direction.clockwise
+  var typed = ""
+
+  fn add() {
+    clicks = read_clicks(@typed) else return game.refuse(:bad_number)
+    if game.add_line(@direction, clicks) { @typed = "" }
+  }
+
+  <form on.submit={add()}>
+    <DirectionButton of="new line" direction={@direction} on.flip={@direction = value}/>
+    <input
+      inputmode="numeric"
+      autocomplete="off"
+      aria-label="Clicks of new line"
+      placeholder="clicks"
+      value={edit @typed}
+    />
+    <button class="add">
+      if game.plan.selected == 0 { "Add first" } else { "Add after {game.plan.selected}" }
+    </button>
+  </form>
+}
+
+// What's being typed over a line's clicks, and the number to go back to while that's no good.
+data Draft { text: Text, was: Clicks }
+
+view Row(index: Size, line: Line) {
+  var draft: Draft? = none
+
+  fn retype(text: Str) {
+    was = @draft?.was else line.clicks
+    @draft = Draft { text, was }
+    game.change_line(index, line.direction, read_clicks(text) else was)
+  }
+
+  live is_bad = @draft is some(typed) and read_clicks(typed.text) is none
+
+  fn finish_typing() {
+    if @is_bad { game.refuse(:bad_number) }
+    @draft = none
+  }
+
+  number = index + 1
+
+  <li class.selected={game.plan.selected == number}>
+    <button
+      class="plain line-number"
+      aria-label="Select line {number}"
+      aria-pressed={game.plan.selected == number}
+      on.click={game.select_line(number)}
+    >
+      "{number}"
+    </button>
+    <DirectionButton
+      of="line {number}"
+      direction={line.direction}
+      on.flip={game.change_line(index, value, line.clicks)}
+    />
+    <input
+      inputmode="numeric"
+      autocomplete="off"
+      aria-label="Clicks of line {number}"
+      aria-invalid={@is_bad}
+      value={@draft?.text else "{line.clicks}"}
+      on.input={retype(value)}
+      on.keydown.enter={finish_typing()}
+      on.blur={finish_typing()}
+    />
+    <div class="reading" role="presentation" on.click={game.select_line(number)}>
+      <Outcome of={reading(game.stages[index], game.stages[number])}/>
+    </div>
+    <button
+      class="ghost delete"
+      aria-label="Delete line {number}"
+      on.click={game.delete_line(index)}
+    >
+      <Icon name={icons.x}/>
+    </button>
+  </li>
+}
+
+view DirectionButton(of: Str, direction: Direction, on.flip: Direction) {
+  <button
+    type="button"
+    class="direction"
+    aria-label="Direction of {of}: {direction.label}"
+    on.click={on.flip(direction_of(-direction.step))}
+  >
+    <Icon name={if direction == :clockwise { icons.rotate_cw } else { icons.rotate_ccw }}/>
+    <span class="in-full">{direction.label}</span>
+    <span class="in-short">
+      if direction == :clockwise { "cw" } else { "ccw" }
+    </span>
+  </button>
+}
+
+view Outcome(of: Reading) {
+  match of {
+    :leaves(train, changes) => {
+      <span>{words.wheels_set(train)}</span>
+      <Changes count={changes}/>
+    }
+    :opens(click, changes) => {
+      <strong>"opens on its {words.ordinal(click)} click"</strong>
+      <Changes count={changes}/>
+    }
+    :never_reached => <em>"never reached"</em>
+  }
+}
+
+view Changes(count: Int) {
+  <span class="changes" class.over-par={count > game.par}>
+    {count.with_noun("change", "changes")}
+    if count > game.par { ", over par" }
+  </span>
+}
