@@ -56,6 +56,19 @@ pub fn write(tab: BrowserTab, turns: [Int]) {
   }
 }
 
+// Points at a turn on the forecast, whose width is read from the ticks on its ruler.
+pub fn point_at_column(tab: BrowserTab, clicks: Int) {
+  columns = F64(tab.count(css(".ruler line")) + 1)
+  tab.hover(css(".plot"))
+  tab.point_at(css(".plot"), tab.bounding_box(css(".plot")).width * (0.5 + F64(clicks) / columns), 10.0)
+}
+
+pub fn pick(tab: BrowserTab, clicks: Int) {
+  point_at_column(tab, clicks)
+  tab.pointer_down()
+  tab.pointer_up()
+}
+
 // The plan's lines, as their controls show them.
 pub fn planned_turns(tab: BrowserTab) -> List<Int> {
   List.filled_by(tab.count(css(".lines li")), index => {

@@ -16,7 +16,7 @@ pub view Case() {
       <Paints/>
       <Pane width={width}/>
       <Clockwork safe={game.safe} dial_position={game.dial_position} is_open={game.is_open}/>
-      if game.preview is some(after) { <Ghosts safe={Safe { ..game.safe, train: after.train }}/> }
+      if game.ghost is some(after) { <Ghosts safe={Safe { ..game.safe, train: after.train }}/> }
       <g transform="translate({hub.x} {hub.y})">
         if game.is_open { <Treasure/> }
         <g class="door" class.swung={game.is_open}><DialFace position={game.dial_position}/></g>

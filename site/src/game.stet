@@ -61,12 +61,24 @@ task follow_address {
   start_over()
 }
 
+// The number of the line from whose end the forecast looks, or 0 if it looks from the real wheels.
+pub live forecast_line: Size = if @is_planning { @plan.selected } else { 0 }
+pub live viewpoint = @stages[@forecast_line]
+
 // The turn that the player is pointing at on the forecast, and where it would lead.
 pub var aim: Int? = none
-pub live preview = if @aim is some(clicks) { some(@attempt.turned(clicks)) } else { none }
+pub live preview = if @aim is some(clicks) { some(@viewpoint.turned(clicks)) } else { none }
+
+// The position that the ghost notches show.
+pub live ghost = if @preview is none and @forecast_line > 0 { some(@viewpoint) } else { @preview }
 
 pub fn aim_at(clicks: Int?) {
-  @aim = if wind.running or clicks == 0 { none } else { clicks }
+  @aim = if wind.running or @viewpoint.is_open() or clicks == 0 { none } else { clicks }
+}
+
+// A turn that's picked on the forecast is made, or while planning, only written down.
+pub fn pick(clicks: Int) {
+  if @is_planning { _ = add_line(direction_of(clicks), clicks.abs()) } else { wind(clicks) }
 }
 
 fn advance(clicks: Int) {

@@ -1,4 +1,5 @@
 // Draws the plan: its lines, what each of them would do, and the controls for writing them.
+import browser
 import icons { Icon }
 import ./attempt { Direction, direction_of }
 import ./game
@@ -22,29 +23,47 @@ pub view PlanningSwitch(...label) {
 pub view Notebook(...section) {
   <section class="notebook" aria-label="Plan" ...>
     <fieldset class="controls" disabled={game.is_open}><NewLine/></fieldset>
-    <div class="lines" tabindex="-1">
-      <button
-        class="plain origin"
-        class.selected={game.plan.selected == 0}
-        aria-pressed={game.plan.selected == 0}
-        on.click={game.select_line(0)}
-      >
-        "From the wheels as they stand"
-      </button>
-      <ol>
-        for index, line in game.plan.lines { <Row index={index} line={line}/> }
-      </ol>
-      if game.plan.lines.is_empty() {
-        <p class="blank">
-          if game.is_open {
-            "The safe is open, so there’s nothing to plan."
-          } else {
-            "Pick a turn on the forecast, or type one above. Nothing moves until you run the plan."
-          }
-        </p>
-      }
-    </div>
+    <Lines/>
   </section>
+}
+
+view Lines() {
+  var box: HTMLElement? = none
+  live selected_id = game.plan.lines.get(game.plan.selected - 1)?.id
+
+  // Only the list scrolls, so that the forecast stays under the pointer that's picking on it.
+  task show_selected_line {
+    restart on @selected_id
+
+    await next_draw()
+    list = @box else return
+    row = list.query_selector(".selected")?.as<HTMLElement>() else return
+    top = F64(row.offset_top)
+    list.scroll_top = min(top, max(list.scroll_top, top + F64(row.offset_height - list.client_height)))
+  }
+
+  <div class="lines" tabindex="-1" on.mount={@box = element}>
+    <button
+      class="plain origin"
+      class.selected={game.plan.selected == 0}
+      aria-pressed={game.plan.selected == 0}
+      on.click={game.select_line(0)}
+    >
+      "From the wheels as they stand"
+    </button>
+    <ol>
+      for index, line in game.plan.lines { <Row index={index} line={line}/> }
+    </ol>
+    if game.plan.lines.is_empty() {
+      <p class="blank">
+        if game.is_open {
+          "The safe is open, so there’s nothing to plan."
+        } else {
+          "Pick a turn on the forecast, or type one above. Nothing moves until you run the plan."
+        }
+      </p>
+    }
+  </div>
 }
 
 view NewLine() {

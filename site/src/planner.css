@@ -3,6 +3,14 @@
 .ways :last-child { text-align: end }
 h3 { color: var(--gold-light); font-size: 1.05rem }
 
+/* While planning, the title names the position, and is lit as the selected line is. */
+.planning { border-color: var(--blueprint) }
+.planning .ways { white-space: nowrap }
+.planning h3 { margin-inline: 0.25rem; padding-inline: 0.5em; border-radius: 1rem; box-shadow: inset 0 0 0 1px var(--blueprint); color: var(--blueprint); font-weight: bold }
+.ahead { background: #7fd4ff17 }
+.ahead h3 { background: var(--blueprint); color: var(--night) }
+.finished .plot { cursor: default }
+
 .plot { position: relative; cursor: pointer; touch-action: pan-y }
 svg { display: block; width: 100%; overflow: visible; pointer-events: none }
 

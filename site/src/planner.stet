@@ -1,4 +1,4 @@
-// Draws the forecast chart, on which a long turn can be tried out and then made.
+// Draws the forecast chart, on which a long turn can be tried out, and then made or planned.
 import ./chart { Chart, Row }
 import ./game
 import ./presses { double_click_reach, double_click_time }
@@ -8,7 +8,7 @@ import ./words
 const mouse_snap = 6.0
 const finger_snap = 14.0
 
-live chart = Chart(game.attempt.train)
+live chart = Chart(game.viewpoint.train)
 
 fn aim(event: PointerEvent) {
   is_inside = 0.0 <= event.x <= event.width and 0.0 <= event.y <= event.height
@@ -52,13 +52,19 @@ pub view Planner() {
     if @pressed_by != event.id { return }
     @pressed_by = none
     clicks = game.aim else return
-    game.wind(clicks)
+    game.pick(clicks)
     allow_for_double_click(event.x)
   }
 
-  <section class="planner" aria-label="Forecast">
+  <section
+    class="planner"
+    class.planning={game.is_planning}
+    class.ahead={game.forecast_line > 0}
+    class.finished={game.viewpoint.is_open()}
+    aria-label={if game.forecast_line > 0 { "Forecast after line {game.forecast_line}" } else { "Forecast" }}
+  >
     <div class="ways" aria-hidden="true">
-      <span>"← counterclockwise"</span><h3>"Forecast"</h3><span>"clockwise →"</span>
+      <span>"← counterclockwise"</span><Title/><span>"clockwise →"</span>
     </div>
     <div
       class="plot"
@@ -80,6 +86,18 @@ pub view Planner() {
   </section>
 }
 
+view Title() {
+  <h3>
+    if not game.is_planning {
+      "Forecast"
+    } else if game.forecast_line == 0 {
+      "Real wheels"
+    } else {
+      "After line {game.forecast_line}"
+    }
+  </h3>
+}
+
 view Lane(row: Row) {
   (from, to) = (row.outlook.rest_from, row.outlook.rest_to)
   (left, right) = @chart.band(from, to)
@@ -88,12 +106,12 @@ view Lane(row: Row) {
     class="lane tint-{row.index + 1}"
     class.aligned={row.is_aligned}
     role="img"
-    aria-label={words.outlook(row)}
+    aria-label={if game.viewpoint.is_open() { "Wheel {words.letter(row.index)} is set." } else { words.outlook(row) }}
   >
     <text x="-14" y="50%">{words.letter(row.index)}</text>
     <line class="track" x1="0" x2="100%" y1="50%" y2="50%"/>
     <rect class="rest" x="{left}%" width="{right - left}%" y="50%" height="12" rx="3"/>
-    for clicks in row.landings if clicks < from or clicks > to {
+    for clicks in row.landings if not game.viewpoint.is_open() and (clicks < from or clicks > to) {
       <circle class.aimed={game.aim == clicks} cx="{@chart.percent(clicks)}%" cy="50%" r="5"/>
     }
   </svg>
@@ -102,7 +120,9 @@ view Lane(row: Row) {
 view Needles() {
   <svg class="needles" aria-hidden="true">
     <Needle class="now" clicks={0}/>
-    if game.hint is some(hint) and hint.clicks.abs() <= @chart.span {
+
+    // A hint is about the real safe.
+    if game.forecast_line == 0 and game.hint is some(hint) and hint.clicks.abs() <= @chart.span {
       <Needle class="hinted" clicks={hint.clicks}/>
     }
     if game.aim is some(clicks) { <Needle class="aim" clicks={clicks}/> }
@@ -127,7 +147,11 @@ view Ruler() {
 view Caption() {
   <p class="caption">
     if game.aim is some(clicks) and game.preview is some(after) {
-      {words.outcome(game.attempt, clicks, after)}
+      {words.outcome(game.viewpoint, clicks, after)}
+    } else if game.viewpoint.is_open() {
+      "The safe would be open by here, so there’s nothing to pick."
+    } else if game.is_planning {
+      "A dot sets its wheel, and a band leaves it still. Pick a spot to put that turn in the plan."
     } else {
       "A dot sets its wheel, and a band leaves it still. Pick a spot to turn the dial that far."
     }

@@ -1,0 +1,135 @@
+// How the plan, the forecast and the real safe work together on the page.
+import test_tabs { BrowserTab, css, wait }
+import ./browsing {
+  is_bar_down, logged_turns, notch_angles, open_planning, pick, plan_readings, planned_turns, play,
+  point_at_column, refusals, score, selected_line, write,
+}
+
+with test_tabs
+
+fn forecast_title(tab: BrowserTab) -> Text { tab.texts(css(".planner h3"))[0] }
+
+fn lanes(tab: BrowserTab) -> List<Text> {
+  List.filled_by(tab.count(css(".lane")), index => tab.name_of(css(".lane.tint-{index + 1}")))
+}
+
+// The angle of each ghost notch, in degrees from 0 to 359.
+fn ghost_angles(tab: BrowserTab) -> List<Int> {
+  List.filled_by(tab.count(css(".ghost-notch")), index => {
+    transform = tab.attribute(css(".ghost-notch.tint-{index + 1}"), "transform") else ""
+    degrees = (transform.cut_text("rotate(").1 else "").replace(")", "").to_float()
+      else panic("the ghost has no rotation")
+    degrees.round().to_int_clamped().floor_mod(360)
+  })
+}
+
+test "the Writing Case is planned on the forecast, and nothing happens to the safe" {
+  tab = open_planning("writing_case")
+  start = notch_angles(tab)
+  pick(tab, 7)
+  expect plan_readings(tab) == ["C set, 0 changes"] and forecast_title(tab) == "After line 1"
+  after_first = lanes(tab)
+  expect after_first[2].starts_with(
+    "Wheel C is set, and rests for 8 counterclockwise and 0 clockwise."
+  )
+  expect after_first[1].contains(" 6 clicks counterclockwise")
+  pick(tab, -6)
+  pick(tab, 3)
+  expect plan_readings(tab)
+    == ["C set, 0 changes", "B and C set, 1 change", "opens on its 3rd click, 2 changes"]
+  wait(2s)
+  expect logged_turns(tab).is_empty() and score(tab) == ["0", "2", "0 of 3"]
+  expect notch_angles(tab) == start and not is_bar_down(tab)
+  expect tab.stored(:local, "progress") is none
+  tab.click("Select line 1")
+  expect lanes(tab) == after_first and forecast_title(tab) == "After line 1"
+}
+
+test "the ghost notches show the selected line's end, or a turn that's aimed from there" {
+  tab = open_planning("writing_case")
+  write(tab, [7, -6])
+  expect ghost_angles(tab) == [270, 0, 0]
+  tab.click("Select line 1")
+  expect ghost_angles(tab) == [90, 60, 0]
+  point_at_column(tab, -5)
+  expect ghost_angles(tab) == [300, 30, 0]
+  expect tab.texts(css(".caption"))
+    == ["Turning 5 clicks counterclockwise leaves C set. It’s a change of direction."]
+  tab.click("From the wheels as they stand")
+  expect ghost_angles(tab).is_empty()
+}
+
+test "a picked turn goes after the selected line, or first if the forecast is on the real wheels" {
+  tab = open_planning("writing_case")
+  real = lanes(tab)
+  write(tab, [7, -6])
+  tab.click("Select line 1")
+  pick(tab, -10)
+  expect planned_turns(tab) == [7, -10, -6] and selected_line(tab) == ["2"]
+  tab.click("From the wheels as they stand")
+  expect lanes(tab) == real and forecast_title(tab) == "Real wheels"
+  pick(tab, 15)
+  expect planned_turns(tab) == [15, 7, -10, -6] and selected_line(tab) == ["1"]
+}
+
+test "a double click on the forecast puts in one line" {
+  tab = open_planning("writing_case")
+  pick(tab, 7)
+  wait(150ms)
+  pick(tab, 7)
+  expect planned_turns(tab) == [7]
+}
+
+test "from where the safe would be open, there's nothing to pick" {
+  tab = open_planning("tea_caddy")
+  write(tab, [5, -9, 4])
+  tab.click(each("Select line 2", "Select line 3"))
+  pick(tab, 6)
+  expect planned_turns(tab) == [5, -9, 4] and ghost_angles(tab) == [0, 0]
+  expect tab.count(css(".lane circle, .needles .aim")) == 0
+  expect tab.texts(css(".caption"))
+    == ["The safe would be open by here, so there’s nothing to pick."]
+}
+
+test "with planning off, the forecast is on the real wheels and turns the dial" {
+  tab = open_planning("writing_case")
+  real = lanes(tab)
+  write(tab, [7])
+  tab.click("Planning")
+  expect lanes(tab) == real and forecast_title(tab) == "Forecast" and ghost_angles(tab).is_empty()
+  pick(tab, -3)
+  wait(2s)
+  expect logged_turns(tab) == ["3 clicks counterclockwise"]
+  tab.click("Planning")
+  expect planned_turns(tab) == [7]
+}
+
+test "a hint is about the real safe, and is only marked on a forecast of the real wheels" {
+  tab = open_planning("orrery")
+  write(tab, [11])
+  tab.click("Hint")
+  expect tab.texts(css(".hint")) == ["Turn 23 clicks clockwise. Par is still within reach."]
+  expect tab.count(css(".hinted")) == 0
+  tab.click("From the wheels as they stand")
+  expect tab.count(css(".hinted")) == 1
+}
+
+test "the list follows the picks while the forecast holds still, and a 21st is refused" {
+  set_time_limit(2m)
+  tab = open_planning("orrery")
+  (width, height) = each((1280, 800), (390, 844))
+  tab.resize(width, height)
+  tab.hover(css(".plot"))
+  plot = tab.bounding_box(css(".plot"))
+  for count in 0..20 {
+    pick(tab, if count % 2 == 0 { 5 } else { -5 })
+  }
+
+  expect tab.bounding_box(css(".plot")) == plot and refusals(tab).is_empty()
+  (list, last) = (tab.bounding_box(css(".lines")), tab.bounding_box(css("li.selected")))
+  expect list.y <= last.y and last.y + last.height <= list.y + list.height + 1.0
+  lines = planned_turns(tab)
+  pick(tab, 5)
+  expect refusals(tab) == ["A plan can’t have more than 20 lines."]
+  expect planned_turns(tab) == lines and lines.size == 20 and logged_turns(tab).is_empty()
+}
