@@ -37,7 +37,7 @@ view Page() {
         <TurnLog/>
       </div>
     </main>
-    <toasts.ToastList/>
+    <toasts.ToastList on.click={game.catch_dial()}/>
   </div>
 }
 

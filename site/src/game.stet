@@ -73,7 +73,7 @@ pub live preview = if @aim is some(clicks) { some(@viewpoint.turned(clicks)) } e
 pub live ghost = if @preview is none and @forecast_line > 0 { some(@viewpoint) } else { @preview }
 
 pub fn aim_at(clicks: Int?) {
-  @aim = if wind.running or @viewpoint.is_open() or clicks == 0 { none } else { clicks }
+  @aim = if @is_winding or @viewpoint.is_open() or clicks == 0 { none } else { clicks }
 }
 
 // A turn that's picked on the forecast is made, or while planning, only written down.
@@ -100,7 +100,7 @@ fn record_opening() {
 }
 
 // Plays out a long turn, slowly enough to watch.
-pub action wind(clicks: Int) {
+action wind(clicks: Int) {
   skip if running
 
   @aim = none
@@ -113,9 +113,26 @@ pub action wind(clicks: Int) {
   await sleep(settling_time)
 }
 
-// Anything else that the player does catches the dial, and ends a long turn where it is.
+// Makes the plan's lines as one long turn after another. Each click leaves the plan as it's made,
+// so the run can be stopped at any moment.
+pub action run_plan() {
+  skip if running
+
+  @aim = none
+  while @plan.take_click() is some(direction) {
+    advance(direction.step)
+    await sleep(click_time)
+  }
+
+  await sleep(settling_time)
+}
+
+pub live is_winding = wind.running or run_plan.running
+
+// Anything else that the player does catches the dial, and ends a long turn or a run where it is.
 pub fn catch_dial() {
   wind.stop()
+  run_plan.stop()
   @aim = none
 }
 
@@ -154,7 +171,10 @@ pub fn switch_planning(is_on: Bool) {
   @is_planning = is_on
 }
 
-pub fn refuse(refusal: Refusal) { toasts.show(words.refusal(refusal), kind: :error) }
+pub fn refuse(refusal: Refusal) {
+  catch_dial()
+  toasts.show(words.refusal(refusal), kind: :error)
+}
 
 pub fn select_line(number: Size) {
   catch_dial()

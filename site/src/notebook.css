@@ -9,7 +9,7 @@ button { gap: 0.35rem; font-size: inherit }
 .notebook input { width: 2.75rem; padding: 0; text-align: center; font-variant-numeric: tabular-nums }
 
 .controls { display: flex; flex-flow: row wrap; gap: 0.4rem 0.75rem; justify-content: space-between; min-width: 0; margin: 0 0 0.4rem; padding: 0; border: 0 }
-form { display: flex; flex-flow: row nowrap; gap: 0.35rem; margin: 0 }
+form, .actions { display: flex; flex-flow: row nowrap; gap: 0.35rem; margin: 0 }
 .notebook form input { width: 3.75rem }
 .add { min-width: 6.25rem }
 

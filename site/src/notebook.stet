@@ -22,9 +22,23 @@ pub view PlanningSwitch(...label) {
 // This stays when the safe opens, since the page has to hold still then.
 pub view Notebook(...section) {
   <section class="notebook" aria-label="Plan" ...>
-    <fieldset class="controls" disabled={game.is_open}><NewLine/></fieldset>
+    <fieldset class="controls" disabled={game.is_open}>
+      <NewLine/>
+      <Actions/>
+    </fieldset>
     <Lines/>
   </section>
+}
+
+view Actions() {
+  <div class="actions">
+    <button class="primary" disabled={game.plan.lines.is_empty()} on.click={game.run_plan()}>
+      <Icon name={icons.play}/>"Run plan"
+    </button>
+    <button disabled={not game.is_winding} on.click={game.catch_dial()}>
+      <Icon name={icons.square}/>"Stop"
+    </button>
+  </div>
 }
 
 view Lines() {
@@ -40,6 +54,12 @@ view Lines() {
     row = list.query_selector(".selected")?.as<HTMLElement>() else return
     top = F64(row.offset_top)
     list.scroll_top = min(top, max(list.scroll_top, top + F64(row.offset_height - list.client_height)))
+  }
+
+  task show_running_line {
+    run while game.is_winding
+
+    if @box is some(list) { list.scroll_top = 0.0 }
   }
 
   <div class="lines" tabindex="-1" on.mount={@box = element}>
@@ -75,8 +95,11 @@ view NewLine() {
     if game.add_line(@direction, clicks) { @typed = "" }
   }
 
-  <form on.submit={add()}>
-    <DirectionButton of="new line" direction={@direction} on.flip={@direction = value}/>
+  <form on.submit={add()} on.focusin={game.catch_dial()}>
+    <DirectionButton of="new line" direction={@direction} on.flip={
+      game.catch_dial()
+      @direction = value
+    }/>
     <input
       inputmode="numeric"
       autocomplete="off"
@@ -109,6 +132,13 @@ view Row(index: Size, line: Line) {
     @draft = none
   }
 
+  // In some browsers a tap on Run plan leaves the focus in the field, which has to count down too.
+  task give_way_to_run {
+    run while game.is_winding
+
+    finish_typing()
+  }
+
   number = index + 1
 
   <li class.selected={game.plan.selected == number}>
@@ -131,6 +161,7 @@ view Row(index: Size, line: Line) {
       aria-label="Clicks of line {number}"
       aria-invalid={@is_bad}
       value={@draft?.text else "{line.clicks}"}
+      on.focus={game.catch_dial()}
       on.input={retype(value)}
       on.keydown.enter={finish_typing()}
       on.blur={finish_typing()}

@@ -39,7 +39,7 @@ pub view Planner() {
     if @just_picked_x is some(x) and (event.x - x).abs() <= double_click_reach { return }
 
     // The chart is still sliding, so this press can't have been aimed at a turn.
-    if game.wind.running {
+    if game.is_winding {
       game.catch_dial()
       return allow_for_double_click(event.x)
     }

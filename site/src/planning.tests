@@ -23,7 +23,22 @@ fn ghost_angles(tab: BrowserTab) -> List<Int> {
   })
 }
 
-test "the Writing Case is planned on the forecast, and nothing happens to the safe" {
+fn log(tab: BrowserTab) -> List<Int> {
+  logged_turns(tab).map(turn => {
+    (count, _) = turn.cut(' ')
+    (count.to_int() else panic("it isn't a number"))
+      * (if turn.ends_with(" clockwise") { 1 } else { -1 })
+  })
+}
+
+fn stars(tab: BrowserTab) -> Int { tab.count(css(".victory .earned")) }
+
+fn run_to_the_end(tab: BrowserTab) {
+  tab.click("Run plan")
+  wait(5s)
+}
+
+test "the Writing Case is planned on the forecast, and nothing happens to the safe until it's run" {
   tab = open_planning("writing_case")
   start = notch_angles(tab)
   pick(tab, 7)
@@ -43,6 +58,9 @@ test "the Writing Case is planned on the forecast, and nothing happens to the sa
   expect tab.stored(:local, "progress") is none
   tab.click("Select line 1")
   expect lanes(tab) == after_first and forecast_title(tab) == "After line 1"
+  run_to_the_end(tab)
+  expect log(tab) == [7, -6, 3] and stars(tab) == 3 and planned_turns(tab).is_empty()
+  expect tab.stored(:local, "progress") is not none
 }
 
 test "the ghost notches show the selected line's end, or a turn that's aimed from there" {
@@ -132,4 +150,152 @@ test "the list follows the picks while the forecast holds still, and a 21st is r
   pick(tab, 5)
   expect refusals(tab) == ["A plan can’t have more than 20 lines."]
   expect planned_turns(tab) == lines and lines.size == 20 and logged_turns(tab).is_empty()
+}
+
+test "a run ends on the click that opens the safe, and none of it is left for the next attempt" {
+  tab = open_planning("tea_caddy")
+  write(tab, [5, -9, 4])
+  expect plan_readings(tab)
+    == ["B set, 0 changes", "opens on its 2nd click, 1 change", "never reached"]
+  tab.click("Run plan")
+  wait(400ms)
+  expect log(tab) == [5, -2] and stars(tab) == 3 and planned_turns(tab).is_empty()
+  tab.click("Play again")
+  wait(2s)
+  expect log(tab).is_empty()
+}
+
+test "lines that go the same way stay apart in the plan, and are one turn in the log" {
+  tab = open_planning("tea_caddy")
+  write(tab, [2, 3, -2])
+  expect plan_readings(tab)
+    == ["nothing set, 0 changes", "B set, 0 changes", "opens on its 2nd click, 1 change"]
+  run_to_the_end(tab)
+  expect log(tab) == [5, -2]
+}
+
+test "the Queen's Vault reads the same after a stop, and opens as it said" {
+  tab = open_planning("queens_vault")
+  write(tab, [-25, 13, -10, 8, -4, 2])
+  promised = plan_readings(tab)
+  expect promised == [
+    "F and G set, 0 changes",
+    "E, F and G set, 1 change",
+    "D, E, F and G set, 2 changes",
+    "C, D, E, F and G set, 3 changes",
+    "B, C, D, E, F and G set, 4 changes",
+    "opens on its 2nd click, 5 changes",
+  ]
+
+  tab.click("Run plan")
+  wait(600ms)
+  tab.click("Stop")
+  wait(2s)
+  expect log(tab) == [-10] and planned_turns(tab) == [-15, 13, -10, 8, -4, 2]
+  expect plan_readings(tab) == promised
+  run_to_the_end(tab)
+  expect score(tab) == ["5", "5", "7 of 7"] and stars(tab) == 3
+}
+
+test "a run's turns count a hint down and can be undone, and the wheels end where the ghosts were" {
+  tab = open_planning("orrery")
+  write(tab, [15, 5])
+  ghosts = ghost_angles(tab)
+  tab.click("Hint")
+  run_to_the_end(tab)
+  expect notch_angles(tab) == ghosts and forecast_title(tab) == "Real wheels"
+  expect tab.texts(css(".hint")) == ["Turn 3 clicks clockwise. Par is still within reach."]
+  tab.click("Undo click")
+  expect log(tab) == [19] and planned_turns(tab).is_empty()
+}
+
+test "a double click on Run plan runs it once, at the usual pace" {
+  tab = open_planning("orrery")
+  write(tab, [-18])
+  tab.double_click("Run plan")
+  wait(300ms)
+  expect log(tab) == [-5] and planned_turns(tab) == [-13]
+}
+
+test "a line that's still being typed in counts down as it's run" {
+  tab = open_planning("orrery")
+  write(tab, [-1])
+  tab.type("Clicks of line 1", "18")
+  tab.fire_event("Run plan", "click")
+  wait(300ms)
+  expect tab.is_focused("Clicks of line 1") and planned_turns(tab) == [-13]
+}
+
+fn five_clicks_into_a_run() -> BrowserTab {
+  tab = open_planning("orrery")
+  write(tab, [-18])
+  tab.click("Run plan")
+  wait(300ms)
+  expect log(tab) == [-5] and planned_turns(tab) == [-13]
+  tab
+}
+
+// Each control but Run plan, and the log and plan that it leaves five clicks into a run.
+const interruptions: List<(Str, List<Int>, List<Int>)> = [
+  ("Cabinet", [-5], [-13]),
+  ("How to play", [-5], [-13]),
+  ("Sound", [-5], [-13]),
+  ("Planning", [-5], []),
+  ("One click counterclockwise", [-6], [-13]),
+  ("One click clockwise", [-5, 1], [-13]),
+  ("Direction of new line: counterclockwise", [-5], [-13]),
+  ("Clicks of new line", [-5], [-13]),
+  ("Add after 1", [-5], [-13]),
+  ("Stop", [-5], [-13]),
+  ("From the wheels as they stand", [-5], [-13]),
+  ("Select line 1", [-5], [-13]),
+  ("Direction of line 1: counterclockwise", [-5], [13]),
+  ("Clicks of line 1", [-5], [-13]),
+  ("Delete line 1", [-5], []),
+  ("Undo click", [-4], [-13]),
+  ("Undo turn", [], [-13]),
+  ("Start over", [], [-13]),
+  ("Hint", [-5], [-13]),
+]
+
+test "every control stops a run where it is" {
+  set_time_limit(5m)
+  (control, made, left) = interruptions[each(0..interruptions.size)]
+  tab = five_clicks_into_a_run()
+
+  // A control that's added to the page needs a row in the list.
+  expect tab.count(css("button, a, input, select")) == interruptions.size + 1
+  tab.click(control)
+  wait(2s)
+  expect log(tab) == made and planned_turns(tab) == left
+}
+
+type Stop = key | dial | forecast
+
+test "a key, a hand on the dial or a press on the forecast stops a run, and adds no line" {
+  set_time_limit(2m)
+  tab = five_clicks_into_a_run()
+  match each(Stop.key, :dial, :forecast) {
+    :key => tab.press("h")
+    :dial => {
+      tab.point_at(css(".handle"), 40.0, 40.0)
+      tab.pointer_down()
+    }
+    :forecast => pick(tab, 6)
+  }
+
+  wait(2s)
+  expect log(tab) == [-5] and planned_turns(tab) == [-13]
+}
+
+test "going Back in the middle of a run leaves none of it for the safe before" {
+  tab = open_planning("tea_caddy")
+  tab.click("Cabinet")
+  tab.click(css("a[href$=orrery]"))
+  write(tab, [-18])
+  tab.click("Run plan")
+  wait(300ms)
+  tab.back()
+  wait(2s)
+  expect log(tab).is_empty() and planned_turns(tab).is_empty()
 }
