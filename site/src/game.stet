@@ -201,3 +201,10 @@ pub fn delete_line(index: Size) {
   catch_dial()
   @plan.delete(index)
 }
+
+// As with any undo, the hint goes, but isn't forgotten.
+pub fn revise() {
+  catch_dial()
+  @plan.revise(edit @attempt) catch refusal { return refuse(refusal) }
+  @hint = none
+}

@@ -38,6 +38,9 @@ view Actions() {
     <button disabled={not game.is_winding} on.click={game.catch_dial()}>
       <Icon name={icons.square}/>"Stop"
     </button>
+    <button disabled={not game.attempt.can_undo()} on.click={game.revise()}>
+      <Icon name={icons.pencil}/>"Revise"
+    </button>
   </div>
 }
 

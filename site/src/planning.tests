@@ -1,8 +1,8 @@
 // How the plan, the forecast and the real safe work together on the page.
 import test_tabs { BrowserTab, css, wait }
 import ./browsing {
-  is_bar_down, logged_turns, notch_angles, open_planning, pick, plan_readings, planned_turns, play,
-  point_at_column, refusals, score, selected_line, write,
+  angle, is_bar_down, logged_turns, notch_angles, open_planning, pick, plan_readings, planned_turns,
+  play, point_at_column, refusals, score, selected_line, write,
 }
 
 with test_tabs
@@ -247,6 +247,7 @@ const interruptions: List<(Str, List<Int>, List<Int>)> = [
   ("Clicks of new line", [-5], [-13]),
   ("Add after 1", [-5], [-13]),
   ("Stop", [-5], [-13]),
+  ("Revise", [], [-5, -13]),
   ("From the wheels as they stand", [-5], [-13]),
   ("Select line 1", [-5], [-13]),
   ("Direction of line 1: counterclockwise", [-5], [13]),
@@ -298,4 +299,54 @@ test "going Back in the middle of a run leaves none of it for the safe before" {
   tab.back()
   wait(2s)
   expect log(tab).is_empty() and planned_turns(tab).is_empty()
+}
+
+fn pin_angles(tab: BrowserTab) -> List<Int> {
+  List.filled_by(tab.count(css(".wheel")), index => angle(tab, ".wheel.tint-{index + 1} .pin"))
+}
+
+test "Revise moves the log into the plan and rewinds the safe, but doesn't forget a hint" {
+  tab = open_planning("orrery")
+  start = (notch_angles(tab), pin_angles(tab))
+  expect tab.is_disabled("Revise")
+  tab.click("Hint")
+  play(tab, [11, -2])
+  write(tab, [4])
+  tab.click("Revise")
+  expect log(tab).is_empty() and (notch_angles(tab), pin_angles(tab)) == start
+  expect planned_turns(tab) == [11, -2, 4] and selected_line(tab) == ["3"]
+  expect plan_readings(tab)[2] == "nothing set, 2 changes, over par"
+  tab.type("Clicks of line 1", "23")
+  expect plan_readings(tab)[2] == "never reached"
+  run_to_the_end(tab)
+  expect score(tab)[0] == "1" and stars(tab) == 2 and tab.is_disabled("Revise")
+}
+
+test "Revise is refused for a turn that's too long for a line" {
+  set_time_limit(2m)
+  tab = open_planning("orrery")
+  write(tab, [99])
+  tab.click("Delete line 1")
+  play(tab, [100])
+  tab.click("Revise")
+  expect refusals(tab)
+    == ["Your turn of 100 clicks clockwise won’t fit on a line, which holds up to 99."]
+  expect log(tab) == [100] and planned_turns(tab).is_empty()
+  tab.click("Undo click")
+  tab.click("Revise")
+  expect log(tab).is_empty() and planned_turns(tab) == [99]
+}
+
+test "Revise is refused for too many lines, and only takes a hint away if it rewinds" {
+  set_time_limit(2m)
+  tab = open_planning("orrery")
+  write(tab, [4])
+  for _ in 0..10 { play(tab, [1, -1]) }
+  tab.click("Hint")
+  tab.click("Revise")
+  expect refusals(tab) == ["With your turns, the plan would have more than 20 lines."]
+  expect log(tab).size == 20 and planned_turns(tab) == [4] and tab.count(css(".hint")) == 1
+  tab.click("Delete line 1")
+  tab.click("Revise")
+  expect log(tab).is_empty() and planned_turns(tab).size == 20 and tab.count(css(".hint")) == 0
 }
