@@ -14,6 +14,7 @@
   --blueprint: #7fd4ff;
   --hairline: #a9dcff2e;
   --click-time: 110ms;
+  --plan-row: 1.75rem;
   --case-height: max(26rem, 100svh - 5.25rem);
 }
 
@@ -38,6 +39,10 @@ dialog { border: 1px solid var(--hairline); background: #101c3a }
 .tint-5 { --tint: #ff9c6b }
 .tint-6 { --tint: #7ea6ff }
 .tint-7 { --tint: #dbe6ee }
+
+@media (pointer: coarse) {
+  :root { --plan-row: 2.25rem }
+}
 
 @media (prefers-reduced-motion: reduce) {
   :root { --click-time: 0s }

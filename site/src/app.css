@@ -19,6 +19,17 @@ main { display: grid; grid-template-columns: minmax(0, 1fr); gap: 0.9rem; max-wi
   .bench { grid-area: 2 / 2 / 4 / 3 }
 
   /* The safe makes room for the plan under it. */
-  .planning { --case-height: max(20rem, 100svh - 24.25rem) }
+  .planning { --case-height: max(20rem, 100svh - 9.75rem - 8.4 * var(--plan-row)) }
   .plan { grid-area: 3 / 1; align-self: start }
+}
+
+/* On a phone on its side, the safe stays in sight while the rest scrolls past beside it. */
+@media (orientation: landscape) and (width >= 34rem) and (height < 32rem) {
+  header { min-height: 2.75rem }
+  main, main.planning { --case-height: calc(100svh - 4rem); grid-template: repeat(10, auto) 1fr / repeat(2, minmax(0, 1fr)); gap: 0 1rem; max-width: none }
+  .bench, .heading { display: contents }
+  main > :is(.bench, .heading) > :global(*), .plan { grid-column: 2; margin-bottom: 0.4rem }
+  .stage { position: sticky; top: 0.5rem; grid-area: 1 / 1 / -1 / 2; align-self: start }
+  .mode { grid-area: 1 / 2; margin-top: -0.3rem }
+  .plan { grid-row: auto; order: 1 }
 }

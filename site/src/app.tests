@@ -1,5 +1,5 @@
-import test_tabs { css, open_tab, role }
-import ./browsing { is_bar_down, notch_angles, play, score }
+import test_tabs { BoundingBox, BrowserTab, css, open_blank_tab, open_tab, role, wait }
+import ./browsing { is_bar_down, notch_angles, open_planning, play, score, write }
 import ./words
 import ./workshop
 
@@ -74,6 +74,69 @@ test "the largest safe fits a small phone" {
   expect not tab.overflows_horizontally(css("html"))
 }
 
+const vault_plan = [-25, 13, -10, 8, -4, 2]
+
+fn holds(outer: BoundingBox, inner: BoundingBox) -> Bool {
+  outer.x <= inner.x
+    and inner.x + inner.width <= outer.x + outer.width
+    and outer.y <= inner.y
+    and inner.y + inner.height <= outer.y + outer.height
+}
+
+fn expect_in_sight_together(tab: BrowserTab, width: F64, height: F64, parts: [Str]) {
+  boxes = parts.map(part => tab.bounding_box(css(part)))
+  for index, box in boxes {
+    expect holds(BoundingBox { x: 0.0, y: 0.0, width, height }, box)
+    expect not boxes[..index].any(other => other.overlaps(box))
+  }
+}
+
+test "at 1280 by 800, the largest safe, its forecast and a six-line plan are in sight together" {
+  tab = open_blank_tab()
+  if each(false, true) { tab.add_touch_screen() }
+  tab.visit("/?safe=queens_vault")
+  tab.click("Planning")
+  write(tab, vault_plan)
+  expect_in_sight_together(tab, 1280.0, 800.0, [".case", ".planner", ".notebook", ".switch"])
+  list = tab.bounding_box(css(".lines"))
+  expect tab.bounding_boxes(css(".lines li")).count(line => holds(list, line)) == 6
+}
+
+test "on a phone either way up, nothing scrolls sideways while planning" {
+  set_time_limit(2m)
+  tab = open_planning("queens_vault")
+  write(tab, vault_plan + [99, -99, 1, 1])
+  for (width, height) in [(320, 640), (390, 844), (568, 320), (667, 375), (844, 390)] {
+    tab.resize(width, height)
+    parts = ["html", ".lines", ".controls", ".ways", ".score", ".tools"]
+    expect (width, parts.filter(part => tab.overflows_horizontally(css(part)))) == (width, [])
+  }
+}
+
+test "on a phone on its side, the whole safe fits with the forecast beside it" {
+  set_time_limit(2m)
+  tab = open_tab("/?safe={each("music_box", "queens_vault", "7123")}")
+  tab.resize(844, 390)
+  if each(false, true) { tab.click("Planning") }
+  expect_in_sight_together(tab, 844.0, 390.0, [".case", ".planner", ".score", ".switch"])
+  (safe, forecast) = (tab.bounding_box(css(".case")), tab.bounding_box(css(".planner")))
+  expect safe.x + safe.width <= forecast.x and safe.height >= 300.0
+}
+
+test "in any window, a run can be watched, and the safe holds still as it opens" {
+  set_time_limit(2m)
+  (width, height) = each((320, 568), (390, 664), (844, 390), (1280, 800))
+  tab = open_planning("tea_caddy")
+  tab.resize(width, height)
+  write(tab, [5, -2])
+  tab.scroll_by(css(".controls"), 0.0, tab.bounding_box(css(".case")).y - 4.0)
+  tab.click("Run plan")
+  expect_in_sight_together(tab, F64(width), F64(height), [".case", ".actions"])
+  locked = tab.bounding_box(css(".case"))
+  always(() => tab.bounding_box(css(".case")) == locked, () => wait(1700ms))
+  expect is_bar_down(tab)
+}
+
 test "the keys still work after a button has disabled itself under the focus" {
   tab = open_tab("/")
   tab.press("right")
@@ -85,6 +148,16 @@ test "the keys still work after a button has disabled itself under the focus" {
 test "random fumbling never breaks the page, or drops the bar early" {
   set_time_limit(5m)
   tab = open_tab("/?safe=tea_caddy")
+  always(
+    () => is_bar_down(tab) == (tab.count(css(".wheel.aligned")) == tab.count(css(".wheel"))),
+    () => tab.run_random_steps(120),
+  )
+}
+
+test "random fumbling with a plan never breaks the page, or drops the bar early" {
+  set_time_limit(5m)
+  tab = open_planning("tea_caddy")
+  write(tab, [5, -9, 4])
   always(
     () => is_bar_down(tab) == (tab.count(css(".wheel.aligned")) == tab.count(css(".wheel"))),
     () => tab.run_random_steps(120),

@@ -1,4 +1,4 @@
-.planner { padding: 0.6rem 0.6rem 0.5rem 1.9rem; border: 1px solid var(--hairline); border-radius: 14px; background: #060c1c99; direction: ltr; user-select: none }
+.planner { container-type: inline-size; padding: 0.6rem 0.6rem 0.5rem 1.9rem; border: 1px solid var(--hairline); border-radius: 14px; background: #060c1c99; direction: ltr; user-select: none }
 .ways { display: grid; grid-template-columns: 1fr auto 1fr; align-items: baseline; margin-bottom: 0.3rem; color: var(--mist); font-size: 0.75rem }
 .ways :last-child { text-align: end }
 h3 { color: var(--gold-light); font-size: 1.05rem }
@@ -6,7 +6,7 @@ h3 { color: var(--gold-light); font-size: 1.05rem }
 /* While planning, the title names the position, and is lit as the selected line is. */
 .planning { border-color: var(--blueprint) }
 .planning .ways { white-space: nowrap }
-.planning h3 { margin-inline: 0.25rem; padding-inline: 0.5em; border-radius: 1rem; box-shadow: inset 0 0 0 1px var(--blueprint); color: var(--blueprint); font-weight: bold }
+.planning h3 { margin-inline: 0.25rem; padding-inline: 0.5em; border-radius: 1rem; box-shadow: inset 0 0 0 1px var(--blueprint); color: var(--blueprint); font-weight: bold; white-space: nowrap }
 .ahead { background: #7fd4ff17 }
 .ahead h3 { background: var(--blueprint); color: var(--night) }
 .finished .plot { cursor: default }
@@ -32,3 +32,14 @@ circle { fill: var(--tint) }
 .ruler text { fill: var(--mist); font-size: 0.7rem; text-anchor: middle }
 
 .caption { display: grid; place-content: center; min-height: 2.4rem; margin: 0.3rem 0 0 -1.3rem; padding-inline: 0.6rem; text-wrap: balance; color: var(--mist); font-size: 0.82rem; line-height: 1.35; text-align: center }
+
+@container (width < 19rem) {
+  .planning .ways { font-size: 3.9cqi }
+  .planning h3 { font-size: 5.2cqi }
+}
+
+@media (orientation: landscape) and (width >= 34rem) and (height < 32rem) {
+  .planner { padding-block: 0.4rem 0.2rem }
+  .lane { height: clamp(1.1rem, (100svh - 15rem) / 7, 1.55rem) }
+  .caption { margin-top: 0 }
+}
