@@ -60,7 +60,11 @@ pub fn write(tab: BrowserTab, turns: [Int]) {
 pub fn point_at_column(tab: BrowserTab, clicks: Int) {
   columns = F64(tab.count(css(".ruler line")) + 1)
   tab.hover(css(".plot"))
-  tab.point_at(css(".plot"), tab.bounding_box(css(".plot")).width * (0.5 + F64(clicks) / columns), 10.0)
+  tab.point_at(
+    css(".plot"),
+    tab.bounding_box(css(".plot")).width * (0.5 + F64(clicks) / columns),
+    10.0,
+  )
 }
 
 pub fn pick(tab: BrowserTab, clicks: Int) {
@@ -84,7 +88,11 @@ pub fn plan_readings(tab: BrowserTab) -> List<Text> {
   })
 }
 
-pub fn selected_line(tab: BrowserTab) -> List<Text> { tab.texts(css(".line-number[aria-pressed=true]")) }
+pub fn selected_line(tab: BrowserTab) -> List<Text> {
+  tab.texts(css(".line-number[aria-pressed=true]"))
+}
 
 // Each toast's words, without its button.
-pub fn refusals(tab: BrowserTab) -> List<Text> { tab.texts(css(".toast")).map(text => text.replace(" ×", "")) }
+pub fn refusals(tab: BrowserTab) -> List<Text> {
+  tab.texts(css(".toast")).map(text => text.replace(" ×", ""))
+}

@@ -56,7 +56,8 @@ view Lines() {
     list = @box else return
     row = list.query_selector(".selected")?.as<HTMLElement>() else return
     top = F64(row.offset_top)
-    list.scroll_top = min(top, max(list.scroll_top, top + F64(row.offset_height - list.client_height)))
+    list.scroll_top =
+      min(top, max(list.scroll_top, top + F64(row.offset_height - list.client_height)))
   }
 
   task show_running_line {
@@ -99,10 +100,14 @@ view NewLine() {
   }
 
   <form on.submit={add()} on.focusin={game.catch_dial()}>
-    <DirectionButton of="new line" direction={@direction} on.flip={
-      game.catch_dial()
-      @direction = value
-    }/>
+    <DirectionButton
+      of="new line"
+      direction={@direction}
+      on.flip={
+        game.catch_dial()
+        @direction = value
+      }
+    />
     <input
       inputmode="numeric"
       autocomplete="off"

@@ -61,7 +61,9 @@ pub view Planner() {
     class.planning={game.is_planning}
     class.ahead={game.forecast_line > 0}
     class.finished={game.viewpoint.is_open()}
-    aria-label={if game.forecast_line > 0 { "Forecast after line {game.forecast_line}" } else { "Forecast" }}
+    aria-label={
+      if game.forecast_line > 0 { "Forecast after line {game.forecast_line}" } else { "Forecast" }
+    }
   >
     <div class="ways" aria-hidden="true">
       <span>"← counterclockwise"</span><Title/><span>"clockwise →"</span>
@@ -106,7 +108,13 @@ view Lane(row: Row) {
     class="lane tint-{row.index + 1}"
     class.aligned={row.is_aligned}
     role="img"
-    aria-label={if game.viewpoint.is_open() { "Wheel {words.letter(row.index)} is set." } else { words.outlook(row) }}
+    aria-label={
+      if game.viewpoint.is_open() {
+        "Wheel {words.letter(row.index)} is set."
+      } else {
+        words.outlook(row)
+      }
+    }
   >
     <text x="-14" y="50%">{words.letter(row.index)}</text>
     <line class="track" x1="0" x2="100%" y1="50%" y2="50%"/>
