@@ -22,6 +22,11 @@
 .belt .cord { stroke-width: 1.8; opacity: 0.6 }
 .belt .beads { stroke-width: 5.5; stroke-dasharray: 0 18; opacity: 0.85; transition: stroke-dashoffset var(--click-time) ease-out }
 
+/* A crossed belt is heavier, and edged in dark so that it stands out against a finger. */
+.crossed .edging { stroke: var(--night); stroke-width: 10 }
+.crossed .cord { stroke-width: 4.5; opacity: 1 }
+.crossed .beads { stroke: white; stroke-width: 3.5 }
+
 .bar.down { translate: 0 23px; transition: translate 280ms 200ms cubic-bezier(0.6, 0, 0.7, 1.4) }
 .beam { fill: url(#gold); stroke: var(--gold-dark) }
 .finger { fill: url(#gold-across) }

@@ -7,10 +7,11 @@ import ./words
 
 // `safe` is as it stands now, and `dial_position` is how far the dial has come since the start.
 pub view Clockwork(safe: Safe, dial_position: Int, is_open: Bool) {
+  // The belts run in front of the bar's fingers, which would hide where they cross.
+  <Bar safe={safe} is_down={is_open}/>
   for index, _ in safe.train.wheels key index {
     <Belt safe={safe} index={index} dial_position={dial_position}/>
   }
-  <Bar safe={safe} is_down={is_open}/>
   for index, wheel in safe.train.wheels key index {
     center = layout.center(safe, index)
     <g transform="translate({center.x} {center.y})"><GlassWheel wheel={wheel} index={index}/></g>
@@ -76,7 +77,8 @@ view Belt(safe: Safe, index: Size, dial_position: Int) {
     dial_position
   }
 
-  <g class="belt tint-{driver_tint(wheel)}">
+  <g class="belt tint-{driver_tint(wheel)}" class.crossed={wheel.is_reversed}>
+    if wheel.is_reversed { <path class="edging" d={path}/> }
     <path class="cord" d={path}/>
     <path class="beads" d={path} style.stroke-dashoffset="{F64(-run) * layout.belt_pitch}px"/>
   </g>

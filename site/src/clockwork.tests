@@ -51,6 +51,14 @@ test "a crossed belt is drawn crossed, and its wheel turns against the dial" {
   expect belt_sweeps(tab, 1) == ["0", "1"] and belt_sweeps(tab, 2) == ["1", "1"]
 }
 
+test "just the crossed belts are drawn heavy, and every belt is in front of the fingers" {
+  tab = open_tab("/?safe=7123")
+  expect tab.count(css(".belt.crossed .edging")) == 3 and tab.count(css(".crossed.tint-2")) == 2
+
+  // In a picture, what comes later is in front.
+  expect tab.count(css(".bar ~ .belt")) == 7
+}
+
 fn belt_sweeps(tab: BrowserTab, tint: Int) -> List<Text> {
   path = tab.attribute(css(".belt.tint-{tint} .cord"), "d") else ""
   path.split('A').list()[1..].map(arc => Text(arc.words().list()[4]))
