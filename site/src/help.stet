@@ -3,6 +3,7 @@ import icons { Icon }
 import widgets/dialog
 import widgets/shortcuts
 import ./keys
+import ./plan { most_clicks, most_lines }
 
 pub view Help(on.close) {
   <dialog.Dialog class="help" aria-label="How to play" on.close={on.close()}>
@@ -34,6 +35,29 @@ pub view Help(on.close) {
       "The band covers the turns that wouldn’t move it, and goes gold when the wheel is set. "
       "Set the top row, then work down without leaving the gold."
     </p>
+    <h3>"Planning"</h3>
+    <ul>
+      <li>
+        "Switch on " <strong>"Planning"</strong>
+        " to write turns down before you make them. It’s free, and isn’t a hint."
+      </li>
+      <li>
+        "Pick a turn on the forecast, or type its clicks and add it. It goes in after the selected line. "
+        "A plan holds {most_lines} lines of 1 to {most_clicks} clicks, and any of them can be changed or deleted."
+      </li>
+      <li>
+        "Each line says which wheels it would leave set, and the changes so far. "
+        "Press its number to select it, and the forecast and the ghost notches look from its end."
+      </li>
+      <li>
+        <strong>"Run plan"</strong>
+        " makes the turns. If you stop it, the rest stay to be run."
+      </li>
+      <li>
+        <strong>"Revise"</strong>
+        " undoes all the turns that you’ve made, and puts them at the front of the plan."
+      </li>
+    </ul>
     <h3>"Stars"</h3>
     <p>
       "You get one for opening the safe, two for coming within two changes of par, and three for par "
