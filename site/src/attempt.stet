@@ -41,7 +41,7 @@ pub spec fn Attempt.start(self) -> Train {
 // How far the dial has come since the start.
 pub fn Attempt.dial_position(self) -> Int { @turns.sum(turn => turn.clicks) }
 
-spec fn Attempt.clicks_since(self, earlier: Attempt) -> Int {
+pub spec fn Attempt.clicks_since(self, earlier: Attempt) -> Int {
   @turns.sum(turn => turn.clicks) - earlier.turns.sum(turn => turn.clicks)
 }
 
@@ -139,9 +139,21 @@ pub fn Attempt.turn(edit self, clicks: Int) {
 
 // Where a turn would lead, without making it.
 pub fn Attempt.turned(self, clicks: Int) -> Attempt {
+  claim result.comes_of(self, clicks)
+
   var trial = self
   trial.turn(clicks)
   trial
+}
+
+// This attempt is where a turn leads from `earlier`: to its end, or to the first opening on the
+// way.
+pub spec fn Attempt.comes_of(self, earlier: Attempt, clicks: Int) -> Bool {
+  made = @clicks_since(earlier)
+  @follows(earlier, made)
+    and min(clicks, 0) <= made <= max(clicks, 0)
+    and (made == clicks or laws.is_lined_up(@train))
+    and laws.passes_no_opening(earlier.train, made)
 }
 
 pub fn Attempt.can_undo(self) -> Bool { not @turns.is_empty() and not @is_open() }

@@ -27,7 +27,9 @@ pub view Help(on.close) {
       <li>
         "So a long turn gathers every wheel, and a short one back leaves the far wheels alone."
       </li>
-      <li>"A crossed belt is drawn heavier, and reverses its wheel. A small wheel has fewer clicks to a lap."</li>
+      <li>
+        "A crossed belt is drawn heavier, and reverses its wheel. A small wheel has fewer clicks to a lap."
+      </li>
     </ul>
     <h3>"The forecast"</h3>
     <p>

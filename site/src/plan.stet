@@ -74,24 +74,59 @@ pub fn Plan.delete(edit self, index: Size) {
 
 // Takes the next click off the plan, for a run to make.
 pub fn Plan.take_click(edit self) -> Direction? {
+  claim result == (old @lines).first()?.direction
+  claim if result is none {
+    identical(self, old self)
+  } else {
+    is_a_click_shorter(@lines, old @lines)
+  }
+
   Line { direction, clicks, .. } = try @lines.first()
   if clicks == 1 { @delete(0) } else { @change(0, direction, clicks - 1) }
   direction
 }
 
+pub spec fn is_a_click_shorter(rest: [Line], lines: [Line]) -> Bool {
+  first = lines.first() else return false
+  if first.clicks == 1 { return rest == lines[1..] }
+  rest.size == lines.size
+    and rest[0].direction == first.direction
+    and rest[0].clicks == first.clicks - 1
+    and every at in 1..lines.size { rest[at] == lines[at] }
+}
+
 // Undoes every turn of the attempt, and writes them at the front of the plan.
 pub fn Plan.revise(edit self, edit attempt: Attempt) {
-  if attempt.is_open() { fail Refusal.safe_is_open }
-  if attempt.turns.size + @lines.size > most_lines { fail Refusal.too_many_turns }
-  for turn in attempt.turns {
-    if turn.clicks.abs() > most_clicks { fail Refusal.turn_too_long(turn.clicks) }
+  spec log = old attempt.turns
+  claim succeeds
+    == (not old attempt.is_open()
+      and log.size + old @lines.size <= 20
+      and log.all(turn => -99 <= turn.clicks <= 99))
+  claim if fails {
+    identical(self, old self) and identical(attempt, old attempt)
   }
 
-  while not attempt.turns.is_empty() {
-    clicks = attempt.turns[attempt.turns.size - 1].clicks
-    attempt.undo_turn()
-    @lines.insert(0, Line { id: @next_id, direction: direction_of(clicks), clicks: clicks.abs() })
-    @next_id += 1
-    if @selected > 0 { @selected += 1 }
+  claim if succeeds {
+    attempt.turns.is_empty() and attempt.train == (old attempt).start()
   }
+
+  claim if succeeds {
+    @lines.size == log.size + old @lines.size
+      and (every at in 0..log.size { @lines[at].turn() == log[at].clicks })
+      and @lines[log.size..] == old @lines
+  }
+
+  if attempt.is_open() { fail Refusal.safe_is_open }
+  if attempt.turns.size + @lines.size > most_lines { fail Refusal.too_many_turns }
+
+  var front = List<Line>()
+  for index, turn in attempt.turns {
+    clicks = Clicks.of(turn.clicks.abs()) else fail Refusal.turn_too_long(turn.clicks)
+    front.push(Line { id: @next_id + index, direction: direction_of(turn.clicks), clicks })
+  }
+
+  while attempt.can_undo() { attempt.undo_turn() }
+  @next_id += front.size
+  if @selected > 0 { @selected += front.size }
+  @lines = front + @lines
 }

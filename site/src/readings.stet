@@ -6,10 +6,18 @@ import ./train { Train }
 
 // The attempt as it stands, and then as it would be after each line.
 pub fn rehearse(attempt: Attempt, lines: [Line]) -> List<Attempt> {
+  claim is_rehearsal(result, attempt, lines)
+
   var stages: List<Attempt> = [attempt]
   for index, line in lines { stages.push(stages[index].turned(line.turn())) }
 
   stages
+}
+
+pub spec fn is_rehearsal(stages: [Attempt], attempt: Attempt, lines: [Line]) -> Bool {
+  stages.size == lines.size + 1
+    and stages[0] == attempt
+    and every at in 0..lines.size { stages[at + 1].comes_of(stages[at], lines[at].turn()) }
 }
 
 pub type Reading =
