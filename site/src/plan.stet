@@ -19,6 +19,9 @@ pub fn read_clicks(typed: Str) -> Clicks? { Clicks.of(try typed.trim().parse_dig
 // `selected` is the number of the selected line, counting from 1, or 0 if there's none.
 pub type Plan { pub readonly lines: List<Line>, pub readonly selected: Size, next_id: Int }
   claim @lines.size <= most_lines and @selected <= @lines.size
+  claim every at, line in @lines {
+    line.id < @next_id and every earlier in 0..at { @lines[earlier].id != line.id }
+  }
 
 pub fn Plan.new() -> Plan {
   claim result.lines.is_empty()
