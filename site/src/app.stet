@@ -6,6 +6,7 @@ import widgets/toasts
 import ./bench { Briefing, Score, Tools, TurnLog }
 import ./cabinet { Cabinet }
 import ./case { Case }
+import ./dial
 import ./game
 import ./help { Help }
 import ./keys
@@ -14,6 +15,13 @@ import ./planner { Planner }
 import ./presses
 import ./sound
 import ./victory { Victory }
+
+// Only the dial, its keys, a long turn and a run can sound a note or save a best. So writing a plan
+// can't, unless it starts one of those.
+claim never uses sound.play except [game.advance]
+claim never uses game.record_opening except [game.advance]
+claim never uses game.advance except [game.turn, game.wind, game.run_plan]
+claim never uses game.turn except [dial.DialControls, keys.press]
 
 const config = site.Config { base: "./" }
 

@@ -305,6 +305,23 @@ fn pin_angles(tab: BrowserTab) -> List<Int> {
   List.filled_by(tab.count(css(".wheel")), index => angle(tab, ".wheel.tint-{index + 1} .pin"))
 }
 
+test "writing and editing a plan that would open the safe moves nothing and earns nothing" {
+  tab = open_planning("tea_caddy")
+  play(tab, [5])
+  before = (notch_angles(tab), pin_angles(tab), score(tab), log(tab))
+  pick(tab, -2)
+  write(tab, [9])
+  tab.click("Direction of line 2: clockwise")
+  tab.click("Delete line 1")
+  tab.type("Clicks of line 1", "2")
+  tab.press("enter")
+  tab.click("Select line 1")
+  wait(2s)
+  expect plan_readings(tab) == ["opens on its 2nd click, 1 change"]
+  expect (notch_angles(tab), pin_angles(tab), score(tab), log(tab)) == before
+  expect not is_bar_down(tab) and stars(tab) == 0 and tab.stored(:local, "progress") is none
+}
+
 test "Revise moves the log into the plan and rewinds the safe, but doesn't forget a hint" {
   tab = open_planning("orrery")
   start = (notch_angles(tab), pin_angles(tab))
