@@ -86,6 +86,18 @@ test "a finger puts a line anywhere, turns it round and deletes it" {
   expect planned_turns(tab) == [1, 4, -2] and selected_line(tab) == ["2"]
 }
 
+test "a double click on Delete leaves the line that takes its place" {
+  tab = open_planning("orrery")
+  write(tab, [1, 2, 3])
+  tab.hover("Delete line 1")
+  for _ in 0..2 {
+    tab.pointer_down()
+    tab.pointer_up()
+  }
+
+  expect planned_turns(tab) == [2, 3]
+}
+
 test "the readings follow the real safe, and the lines stay as written" {
   tab = open_planning("tea_caddy")
   write(tab, [5, -2])
