@@ -33,6 +33,8 @@ Decided here:
 - The first finger on the dial holds it, and the last one on the forecast aims it. A press that the browser takes away makes no further turn.
 - If a press makes its control go, as opening a safe or closing a dialog does, the rest of that tap or double click does nothing to what takes its place.
 - The page holds still while a safe opens. If the stars are then out of sight, it scrolls to them.
+- A crossed belt is drawn heavier than an open one, and every belt runs in front of the bar's fingers.
+- At 1280 by 800, the safe, its forecast and six lines of a plan are in sight together, and a longer plan scrolls. On an upright phone nothing scrolls sideways, and on one that's on its side the whole safe fits, with the forecast beside it.
 - A safe's name or number always gives the same safe, in every release, since links and saved bests go by it.
 - An address that names no safe shows the first one that hasn't been opened. After a move by the page's own links and buttons, Back leads to the safe before, locked again, whatever its address was.
 
@@ -70,6 +72,12 @@ These hold for every train of wheels, in any call that returns, which one that o
 - **Stars** follow the rule above, given the changes, par and whether there was a hint. Finding par and remembering the hint are only tested.
 - **A recorded best** has the fewer changes and the more stars, of the new result and the best before it. No other safe's best is touched. The first unopened safe is the earliest that has no best.
 - **A hint counts down** by the clicks that follow it, and goes once it's been finished, overshot or ignored. That it's good advice is only tested.
+- **A plan** has at most 20 lines, each of 1 to 99 clicks. A new line goes after the selected one, and is refused just when the plan is full, which changes nothing. Changing or deleting a line leaves the others alone. Reading a typed number is only tested.
+- **A line's reading** gives the wheels and the count of changes that its turn leads to, from the end of the line before. If the turn would open the safe, it names the first click that does, and later lines are never reached. Putting that into words, and marking it over par, are only tested.
+- **A run does what the plan read.** Take a click off the plan and make it, and every line that's left still ends with the same wheels and the same log. If that click finished its line, the safe is just as that line said. So it makes no difference where a run stops. That the page makes each click that it takes off is only tested.
+- **Revise** puts the log's turns in front of the lines, in order, and leaves the wheels as they began. It's refused just when the safe is open or the turns wouldn't fit, and then changes nothing. That a hint still counts is only tested.
+
+The compiler also checks that only the dial, its keys, a long turn and a run can sound a note or save a best. That writing a plan starts none of those, and moves no wheel, is only tested.
 
 ## What's only tested
 For all twelve safes and all 5,000 of the workshop's:
@@ -81,12 +89,13 @@ For all twelve safes and all 5,000 of the workshop's:
 By examples and random inputs:
 
 - **Hints.** From the middle of an attempt, following them opens the safe in the changes promised. The solver is also compared with the plain search on random trains.
+- **The plan.** Its readings are compared with a plain model on random trains, and runs are stopped at every click. Page tests write, change, run and revise plans by mouse, finger and keyboard, and use every control in the middle of a run. They measure what's in sight at 1280 by 800, and on phones either way up.
 - **Everything on the screen.** Page tests read back the wheels, pins, belts, chart and score, and play through the cabinet. They measure the picture to see that the bar's fingers rest on the rims until the last click and then fall into the notches, that notches and pins are seen at their angles, that the door swings clear, and that the safe holds still as it opens in windows of six sizes.
 - **Input:** drags, touches, second fingers, lost presses, double clicks, every button and key in the middle of a long turn, and quick presses on each control that then goes.
 - **Addresses and saving:** Back and Forward, reloads, two tabs, what a hint costs, and saves that are old, damaged or refused.
 - **Sound:** the choice of notes, that none is queued while it's off, and that the page lets go of its audio when it's turned off, here or in another tab.
 
-Nothing checks the colors, the timing of animations, or how the notes sound. Lamps and gold bands are only checked by their classes.
+Nothing checks the colors, the timing of animations, or how the notes sound. Lamps, gold bands and the weight of a crossed belt are only checked by their classes.
 
 As it runs, the page checks that a best that it reads back has one to three stars, and that the solver has a plan for a safe before the workshop hands it over.
 
@@ -97,9 +106,10 @@ It's all in site/src.
 |-|-|
 | train, laws, gathering, attempt | The clockwork, its laws and their proofs, and one try at a safe |
 | forecast, chart, solver, hints | What a turn will do, and the best turns to make |
+| plan, readings, promise | The player's plan, what it would do, and the proof that a run does that |
 | safe, showpieces, workshop, choice, progress | The safes, and what's been won |
 | layout, outlines, grip, words, music | Geometry, dragging, wording and notes, as plain functions |
 | game, keys, presses, sound | The page's state |
-| app, case, clockwork, dial, bench, planner, victory, cabinet, treasures, help | The views, each with its own style sheet |
+| app, case, clockwork, dial, bench, planner, notebook, victory, cabinet, treasures, help | The views, each with its own style sheet. The forecast is planner, and the plan is notebook |
 
-It uses Stet's look, icons, dialogs and shortcuts. It leaves out extra/undo, because the log of turns already is the history, and its claims cover undoing. It leaves out extra/gestures and extra/zoomable, because they pan and zoom, and a dial has to be turned.
+It uses Stet's look, icons, dialogs, toasts and shortcuts. It leaves out extra/undo, because the log of turns already is the history, and its claims cover undoing. It leaves out extra/gestures and extra/zoomable, because they pan and zoom, and a dial has to be turned. The plan is a plain list: extra/data_table sorts and filters, where a plan's order is its meaning, and extra/sortable moves rows, where lines are only put in and deleted.
