@@ -5,6 +5,7 @@ A puzzle in a web page. One dial drives a branching train of glass wheels, and e
 - **Turn the dial** by dragging it, with the buttons beside it, or with ← and →.
 - **Plan with the forecast.** A dot is a turn that would set a wheel, and a band covers the turns that would leave it still. Point at a turn to preview it, and pick it to make it.
 - **Switch on Planning** to write several turns down, read what each would do, change them and then run them.
+- **A slip is forgiven.** Go back by one click and then carry on, and it costs nothing.
 - **Undo is free,** by the click or by the turn. A hint gives the next turn of a best plan.
 - **The cabinet** has twelve safes, and its workshop makes 5,000 more. Each has its own address, such as `?safe=orrery` or `?safe=6042`.
 
@@ -34,9 +35,19 @@ Decided here:
 - If a press makes its control go, as opening a safe or closing a dialog does, the rest of that tap or double click does nothing to what takes its place.
 - The page holds still while a safe opens. If the stars are then out of sight, it scrolls to them.
 - A crossed belt is drawn heavier than an open one, and every belt runs in front of the bar's fingers.
-- At 1280 by 800, the safe, its forecast and six lines of a plan are in sight together, and a longer plan scrolls. On an upright phone nothing scrolls sideways, and on one that's on its side the whole safe fits, with the forecast beside it.
+- At 1280 by 800, the safe, its forecast and six lines of a plan are in sight together, and a longer plan scrolls. On an upright phone nothing scrolls sideways, and the plan goes below the forecast, so that the safe and its forecast can be seen together. On a phone that's on its side the whole safe fits, with the forecast beside it.
 - A safe's name or number always gives the same safe, in every release, since links and saved bests go by it.
 - An address that names no safe shows the first one that hasn't been opened. After a move by the page's own links and buttons, Back leads to the safe before, locked again, whatever its address was.
+
+A slip:
+
+- **A slip is a turn of exactly one click that goes back on the turn before it.** It goes in the log, and counts as a change. If the next click goes the earlier way again, both clicks are forgiven: they leave the log, the earlier turn carries on, and the count of changes goes back to what it was.
+- **Once it's forgiven, every wheel and pin is just where it was before the slip.**
+- **No safe can be opened in fewer changes than its par.**
+- It goes by the log as it stands, however long the pause, and however the clicks were made. So a turn that Undo cuts down to one click is a slip too. There's no limit to the number of slips.
+- A first turn of one click isn't a slip, and nor is a turn of two clicks or more. One click back that opens the safe still counts as a change.
+- Forgiven clicks are gone for good, so neither Undo nor Revise brings them back.
+- A plan's readings and a hint allow for it. After a slip, a hint's turn includes the click that would forgive it. A slip still takes away a hint that's showing, as any click against it does.
 
 The plan:
 
