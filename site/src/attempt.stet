@@ -17,6 +17,8 @@ pub data Turn { before: Train, clicks: Int } where clicks != 0
 pub type Attempt { pub readonly train: Train, pub readonly turns: List<Turn> }
   // The log never splits a turn in two, so its length gives the changes of direction.
   claim every at in 1..@turns.size { (@turns[at - 1].clicks > 0) != (@turns[at].clicks > 0) }
+  // Only the last turn can be a slip, since the click after it forgives it or makes it longer.
+  claim every at in 1..@turns.size - 1 { @turns[at].clicks != 1 and @turns[at].clicks != -1 }
   // The wheels are just where the log's turns, each made in one go, would put them.
   claim every at in 1..@turns.size {
     laws.is_turn(@turns[at - 1].before, @turns[at - 1].clicks, @turns[at].before)
@@ -45,11 +47,25 @@ pub spec fn Attempt.clicks_since(self, earlier: Attempt) -> Int {
   @turns.sum(turn => turn.clicks) - earlier.turns.sum(turn => turn.clicks)
 }
 
-// This attempt is `earlier` and one more turn, which either carries on the last or reverses it.
+// The log ends in a slip, and a turn of these clicks would go the earlier way again.
+spec fn Attempt.is_forgiven_by(self, clicks: Int) -> Bool {
+  if @turns.size < 2 { return false }
+  last = @turns[@turns.size - 1].clicks
+  (last == -1 and clicks > 0) or (last == 1 and clicks < 0)
+}
+
+// This attempt is `earlier` and one more turn, which forgives a slip, carries on the last turn or
+// reverses it.
 spec fn Attempt.follows(self, earlier: Attempt, clicks: Int) -> Bool {
   if clicks == 0 { return identical(self, earlier) }
   size = earlier.turns.size
-  is_logged = if earlier.turns.last() is some(last) and (last.clicks > 0) == (clicks > 0) {
+  is_logged = if earlier.is_forgiven_by(clicks) {
+    @turns.size == size - 1
+      and @turns[..size - 2] == earlier.turns[..size - 2]
+      and @turns[size - 2].before == earlier.turns[size - 2].before
+      and @turns[size - 2].clicks
+        == earlier.turns[size - 2].clicks + earlier.turns[size - 1].clicks + clicks
+  } else if earlier.turns.last() is some(last) and (last.clicks > 0) == (clicks > 0) {
     @turns.size == size
       and @turns[..size - 1] == earlier.turns[..size - 1]
       and @turns[size - 1].before == last.before
@@ -66,6 +82,7 @@ spec fn Attempt.follows(self, earlier: Attempt, clicks: Int) -> Bool {
 
 // What a turn adds to the changes of direction.
 spec fn Attempt.cost_of(self, clicks: Int) -> Int {
+  if @is_forgiven_by(clicks) { return -1 }
   last = @turns.last() else return 0
   if last.clicks < 0 < clicks or clicks < 0 < last.clicks { 1 } else { 0 }
 }
@@ -79,6 +96,11 @@ pub fn Attempt.is_open(self) -> Bool {
 pub fn Attempt.heading(self) -> Direction? {
   last = try @turns.last()
   direction_of(last.clicks)
+}
+
+// The way that the last turn went, if it's a slip: one click that goes back on the turn before.
+pub fn Attempt.slip(self) -> Direction? {
+  if @turns.size >= 2 and @turns[@turns.size - 1].clicks.abs() == 1 { @heading() } else { none }
 }
 
 pub fn Attempt.changes(self) -> Int {
@@ -103,6 +125,9 @@ pub fn Attempt.click(edit self, direction: Direction) {
     proof laws.turns_add_up(turn.before, turn.clicks, @train, direction.step, next)
     proof laws.may_go_on(turn.before, turn.clicks, @train, direction.step)
     turn.clicks += direction.step
+  } else if @slip() is not none {
+    // This click undoes the slip on the wheels, so neither of them belongs in the log.
+    @turns.remove(@turns.size - 1)
   } else {
     proof laws.may_go_on(@train, 0, @train, direction.step)
     @turns.push(Turn { before: @train, clicks: direction.step })

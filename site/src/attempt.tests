@@ -1,4 +1,5 @@
 import ./samples { Sketch, fork, opened_by, sketched }
+import ./showpieces { Showpiece }
 import ./train { Wheel }
 
 fn Attempt.log(self) -> List<Int> { @turns.map(turn => turn.clicks) }
@@ -75,17 +76,60 @@ test "undoing a turn gives back its change of direction" {
   expect attempt.changes() == 0 and attempt.train == started().train.turned(9)
 }
 
-test "undoing every click retraces every step" (sketch: Sketch, clicks: List<Direction>) {
+test "undoing retraces every step that wasn't forgiven" (sketch: Sketch, clicks: List<Direction>) {
   var attempt = Attempt(sketched(sketch))
   var earlier = List<Attempt>()
   for direction in clicks {
     earlier.push(attempt)
     attempt.click(direction)
     if attempt.is_open() { return }
+
+    // A forgiven slip leaves the attempt as it was two clicks ago.
+    if attempt.turns.size < earlier[earlier.size - 1].turns.size {
+      expect attempt == earlier[earlier.size - 2]
+      earlier.truncate(earlier.size - 2)
+    }
   }
 
   for expected in earlier.reversed() {
     attempt.undo_click()
     expect attempt == expected
   }
+}
+
+// Turns as they're made, and the log that they leave.
+const slips: List<(List<Int>, List<Int>)> = [
+  ([3, -1], [3, -1]),
+  ([3, -1, 1], [3]),
+  ([-3, 1, -4], [-6]),
+  ([7, -4, 1, -3], [7, -6]),
+  ([1, -1, 1, -1, 1], [1]),
+  ([-1, 1, -1], [-1]),
+  ([-1, 5], [-1, 5]),
+  ([3, -2, 4], [3, -2, 4]),
+  ([3, -1, -1, 1], [3, -2, 1]),
+]
+
+test "one click back is forgiven by the next, but a first click or a longer turn isn't" {
+  (made, log) = slips[each(0..slips.size)]
+  var train = Showpiece.queens_vault.safe().train
+  var attempt = Attempt(train)
+  for clicks in made {
+    attempt.turn(clicks)
+    train = train.turned(clicks)
+  }
+
+  expect attempt.log() == log and attempt.changes() == log.size - 1 and attempt.train == train
+}
+
+test "a forgiven slip leaves no trace, even on wheels that have no slack" (
+  sketch: Sketch,
+  turns: List<i8>,
+) {
+  var attempt = Attempt(sketched(sketch))
+  for clicks in turns { attempt.turn(Int(clicks) % 8) }
+  heading = attempt.heading() else return
+  if attempt.slip() is not none { return }
+  slipped = attempt.turned(-heading.step)
+  expect slipped.turned(heading.step) == if slipped.is_open() { slipped } else { attempt }
 }

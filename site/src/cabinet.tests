@@ -6,9 +6,9 @@ with test_tabs
 
 test "the cabinet keeps each safe's best, even after a worse try and a reload" {
   tab = open_tab("/?safe=tea_caddy")
-  play(tab, [1, -1, 5, -2])
+  play(tab, [2, -2, 5, -2])
   tab.click("Play again")
-  play(tab, [-1, 2, -1, 5, -2])
+  play(tab, [-1, 3, -2, 5, -2])
   tab.reload()
   tab.click("Cabinet")
   expect tab.texts(css(".total")) == ["2 of 36 stars"]

@@ -6,8 +6,11 @@ import ./solver
 pub data Hint { clicks: Int, best_total: Int }
 
 pub fn hint_for(attempt: Attempt) -> Hint? {
-  plan = try solver.solve(attempt.train, heading: attempt.heading())
-  Hint { clicks: try plan.turns.first(), best_total: attempt.changes() + plan.changes }
+  // A slip can be taken back for nothing, so the best plan is the one from before it.
+  slipped = attempt.slip()?.step else 0
+  steady = attempt.turned(-slipped)
+  plan = try solver.solve(steady.train, heading: steady.heading())
+  Hint { clicks: (try plan.turns.first()) - slipped, best_total: steady.changes() + plan.changes }
 }
 
 // What's left of the hint after a turn. That's none once it's been followed, overshot or ignored.

@@ -36,9 +36,9 @@ test "a hint counts down as it's followed, and costs the third star" with test_t
   expect tab.count(css(".victory .earned")) == 3
 }
 
-test "a hint says when par has slipped away, and goes when it's out of date" with test_tabs {
+test "a hint says when par is out of reach, and goes when it's out of date" with test_tabs {
   tab = open_tab("/")
-  play(tab, [1, -1])
+  play(tab, [2, -2])
   tab.press("h")
   expect tab.texts(css(".hint")) == [
     "Turn 10 clicks clockwise. From here it takes 2 changes in all, so undo or start over for par.",
@@ -87,4 +87,17 @@ test "a hint for one safe costs nothing on the next" with test_tabs {
   tab.click("Next safe")
   play(tab, [5, -2])
   expect tab.count(css(".victory .earned")) == 3
+}
+
+test "after a slip, a hint includes the click that forgives it, and par is in reach"
+    with test_tabs {
+  tab = open_tab("/?safe=orrery")
+  play(tab, [9, -1])
+  tab.click("Hint")
+  expect tab.texts(css(".hint")) == ["Turn 15 clicks clockwise. Par is still within reach."]
+  play(tab, [1])
+  expect tab.texts(css(".hint")) == ["Turn 14 clicks clockwise. Par is still within reach."]
+  play(tab, [14, -1])
+  tab.click("Hint")
+  expect tab.texts(css(".hint")) == ["Turn 1 click counterclockwise. Par is still within reach."]
 }

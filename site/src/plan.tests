@@ -75,7 +75,7 @@ test "revising can just fill the plan" {
 }
 
 const refused_logs: List<(List<Int>, Refusal)> = [
-  ([1, -1, 1], :too_many_turns),
+  ([1, -2, 1], :too_many_turns),
   ([100, -1], :turn_too_long(100)),
   ([1, -100], :turn_too_long(-100)),
   ([23, -2], :safe_is_open),

@@ -358,7 +358,7 @@ test "Revise is refused for too many lines, and only takes a hint away if it rew
   set_time_limit(2m)
   tab = open_planning("orrery")
   write(tab, [4])
-  for _ in 0..10 { play(tab, [1, -1]) }
+  for _ in 0..10 { play(tab, [2, -2]) }
   tab.click("Hint")
   tab.click("Revise")
   expect refusals(tab) == ["With your turns, the plan would have more than 20 lines."]

@@ -10,13 +10,18 @@ fn readings_of(attempt: Attempt, plan: Plan) -> List<Reading> {
 
 // A plain model, which clicks the bare wheels and keeps its own count.
 fn modeled(start: Train, made: [Int], turns: [Int]) -> List<Reading> {
-  var train = start, changes = 0, last_step = 0
+  var train = start, changes = 0, last_step = 0, has_slipped = false
   var found = List<Reading>()
   for clicks in made + turns {
     step = if clicks > 0 { 1 } else { -1 }
     var count = 0
     while count < clicks.abs() and not train.is_aligned() {
-      if last_step == -step { changes += 1 }
+      goes_back = last_step == -step
+      if goes_back {
+        changes += if has_slipped { -1 } else { 1 }
+      }
+
+      has_slipped = goes_back and not has_slipped
       last_step = step
       train = train.turned(step)
       count += 1
@@ -81,4 +86,19 @@ test "a line opens on the first click that lines up the notches, and the rest ar
   attempt = Attempt(Showpiece.tea_caddy.safe().train)
   expect readings_of(attempt, written([5, -9, 4, -1]))
     == [:leaves(attempt.train.turned(5), 0), :opens(2, 1), :never_reached, :never_reached]
+}
+
+// Random lines are seldom one click long, so this tries every short plan.
+test "slips are read as they're run, whether they're in the log or in the plan" {
+  start = Showpiece.tea_caddy.safe().train
+  lengths = [-2, -1, 1, 3]
+  turns = [each(0..4), each(0..4), each(0..4), each(0..4)].map(at => lengths[at])
+  for made in 0..turns.size {
+    var attempt = Attempt(start), plan = written(turns[made..])
+    for clicks in turns[..made] { attempt.turn(clicks) }
+    expect readings_of(attempt, plan) == modeled(start, turns[..made], turns[made..])
+    promised = rehearse(attempt, plan.lines)
+    while plan.take_click() is some(direction) { attempt.click(direction) }
+    expect promised.last() == attempt
+  }
 }

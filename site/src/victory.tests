@@ -16,10 +16,10 @@ test "par earns three stars, and more changes earn fewer" {
   expect tab.is_visible("Inside is the last leaf of summer")
   tab.click("Play again")
   expect not is_bar_down(tab) and score(tab) == ["0", "1", "0 of 2"]
-  play(tab, [1, -1, 5, -2])
+  play(tab, [2, -2, 5, -2])
   expect award(tab) == (2, "3 changes of direction. It can be done in 1.")
   tab.click("Play again")
-  play(tab, [-1, 2, -1, 5, -2])
+  play(tab, [-1, 3, -2, 5, -2])
   expect award(tab) == (1, "4 changes of direction. It can be done in 1.")
 }
 
