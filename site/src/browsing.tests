@@ -21,6 +21,10 @@ pub fn notch_angles(tab: BrowserTab) -> List<Int> {
   List.filled_by(tab.count(css(".wheel")), index => angle(tab, ".wheel.tint-{index + 1} .body"))
 }
 
+pub fn pin_angles(tab: BrowserTab) -> List<Int> {
+  List.filled_by(tab.count(css(".wheel")), index => angle(tab, ".wheel.tint-{index + 1} .pin"))
+}
+
 pub fn is_bar_down(tab: BrowserTab) -> Bool { tab.count(css(".bar.down")) == 1 }
 
 // The changes of direction, par and the notches that are set.
@@ -31,6 +35,17 @@ pub fn logged_turns(tab: BrowserTab) -> List<Text> {
     tab.attribute(css(".turn-log li:nth-child({index + 1})"), "aria-label") else ""
   })
 }
+
+// The log, where clockwise is positive.
+pub fn log(tab: BrowserTab) -> List<Int> {
+  logged_turns(tab).map(turn => {
+    (count, _) = turn.cut(' ')
+    (count.to_int() else panic("it isn't a number"))
+      * (if turn.ends_with(" clockwise") { 1 } else { -1 })
+  })
+}
+
+pub fn stars(tab: BrowserTab) -> Int { tab.count(css(".victory .earned")) }
 
 pub fn play(tab: BrowserTab, turns: [Int]) {
   for clicks in turns {

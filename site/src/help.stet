@@ -18,6 +18,11 @@ pub view Help(on.close) {
       <strong>"changes of direction"</strong>
       " are counted. Par is the fewest that will do."
     </p>
+    <p>
+      "A " <strong>"slip"</strong>
+      " is forgiven. If you go back by just one click and then carry on the earlier way, "
+      "both clicks leave the log, and neither counts as a change."
+    </p>
     <h3>"The clockwork"</h3>
     <ul>
       <li>

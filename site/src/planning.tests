@@ -1,8 +1,8 @@
 // How the plan, the forecast and the real safe work together on the page.
 import test_tabs { BrowserTab, css, wait }
 import ./browsing {
-  angle, is_bar_down, logged_turns, notch_angles, open_planning, pick, plan_readings, planned_turns,
-  play, point_at_column, refusals, score, selected_line, write,
+  is_bar_down, log, logged_turns, notch_angles, open_planning, pick, pin_angles, plan_readings,
+  planned_turns, play, point_at_column, refusals, score, selected_line, stars, write,
 }
 
 with test_tabs
@@ -22,16 +22,6 @@ fn ghost_angles(tab: BrowserTab) -> List<Int> {
     degrees.round().to_int_clamped().floor_mod(360)
   })
 }
-
-fn log(tab: BrowserTab) -> List<Int> {
-  logged_turns(tab).map(turn => {
-    (count, _) = turn.cut(' ')
-    (count.to_int() else panic("it isn't a number"))
-      * (if turn.ends_with(" clockwise") { 1 } else { -1 })
-  })
-}
-
-fn stars(tab: BrowserTab) -> Int { tab.count(css(".victory .earned")) }
 
 fn run_to_the_end(tab: BrowserTab) {
   tab.click("Run plan")
@@ -299,10 +289,6 @@ test "going Back in the middle of a run leaves none of it for the safe before" {
   tab.back()
   wait(2s)
   expect log(tab).is_empty() and planned_turns(tab).is_empty()
-}
-
-fn pin_angles(tab: BrowserTab) -> List<Int> {
-  List.filled_by(tab.count(css(".wheel")), index => angle(tab, ".wheel.tint-{index + 1} .pin"))
 }
 
 test "writing and editing a plan that would open the safe moves nothing and earns nothing" {
