@@ -1,4 +1,7 @@
-import ./samples { changes_to_open, digest, expect_unjammable, expect_well_made, fewest_changes }
+import ./samples {
+  changes_to_open, digest, expect_unjammable, expect_well_made, fewest_changes,
+  fewest_changes_with_slips,
+}
 import ./solver
 
 const pars = [0, 1, 2, 2, 2, 3, 1, 2, 3, 3, 4, 5]
@@ -9,6 +12,7 @@ test "every showpiece is well made, and its par can be met but not beaten" {
     expect_well_made(safe)
     expect solver.solve(safe.train)?.changes == pars[index]
     expect fewest_changes(safe.train, none) == pars[index]
+    expect fewest_changes_with_slips(safe.train, []) == pars[index]
   }
 }
 

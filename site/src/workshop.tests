@@ -1,5 +1,6 @@
 import ./samples {
   blueprint, changes_to_open, digest, expect_unjammable, expect_well_made, fewest_changes,
+  fewest_changes_with_slips,
 }
 
 test "every serial number makes a sound safe, with as many wheels as its first digit" {
@@ -17,6 +18,7 @@ test "a numbered safe's par can't be beaten, and no fumbling can jam it" (
 ) {
   var train = make(serial).train
   expect solver.solve(train)?.changes == fewest_changes(train, none)
+  expect solver.solve(train)?.changes == fewest_changes_with_slips(train, [])
   for clicks in turns { train = train.turned(Int(clicks) % 25) }
   expect solver.solve(train) is not none
 }
