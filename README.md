@@ -35,7 +35,8 @@ Decided here:
 - If a press makes its control go, as opening a safe or closing a dialog does, the rest of that tap or double click does nothing to what takes its place.
 - The page holds still while a safe opens. If the stars are then out of sight, it scrolls to them.
 - A crossed belt is drawn heavier than an open one, and every belt runs in front of the bar's fingers.
-- At 1280 by 800, the safe, its forecast and six lines of a plan are in sight together, and a longer plan scrolls. On an upright phone nothing scrolls sideways, and the plan goes below the forecast, so that the safe and its forecast can be seen together. On a phone that's on its side the whole safe fits, with the forecast beside it.
+- At 1280 by 800, the safe, its forecast and six lines of a plan are in sight together, and a longer plan scrolls. On an upright phone nothing scrolls sideways, and on one that's on its side the whole safe fits, with the forecast beside it.
+- On an upright phone, which is an upright window under 544 pixels wide, the plan goes below the forecast. While Planning is on there, the safe takes at most half the window's height, and stays at the top as the rest scrolls under it, so that picks and runs can both be watched.
 - A safe's name or number always gives the same safe, in every release, since links and saved bests go by it.
 - An address that names no safe shows the first one that hasn't been opened. After a move by the page's own links and buttons, Back leads to the safe before, locked again, whatever its address was.
 

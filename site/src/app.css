@@ -23,6 +23,17 @@ main { display: grid; grid-template-columns: minmax(0, 1fr); gap: 0.9rem; max-wi
   .plan { grid-area: 3 / 1; align-self: start }
 }
 
+/* On an upright phone, the plan goes below the forecast. That's too far from the safe to watch a
+   run, so the safe stays in sight while the rest scrolls under it. */
+@media (orientation: portrait) and (width < 34rem) {
+  .planning { --case-height: var(--pinned-height) }
+  .planning .bench { display: contents }
+  .planning .stage { position: sticky; top: 0; z-index: 1; backdrop-filter: blur(2rem) }
+
+  /* The plan moves when the stars take the forecast's place, and the page mustn't follow it. */
+  .plan { order: 1; overflow-anchor: none }
+}
+
 /* On a phone on its side, the safe stays in sight while the rest scrolls past beside it. */
 @media (orientation: landscape) and (width >= 34rem) and (height < 32rem) {
   header { min-height: 2.75rem }

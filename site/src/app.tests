@@ -115,6 +115,62 @@ test "on a phone either way up, nothing scrolls sideways while planning" {
   }
 }
 
+test "on an upright phone, the safe and its forecast are in sight together, with the plan below" {
+  set_time_limit(2m)
+  (width, height) = each((390, 844), (390, 664), (320, 568))
+  tab = open_planning(each("queens_vault", "tea_caddy"))
+  tab.resize(width, height)
+  forecast = tab.bounding_box(css(".planner"))
+  tab.scroll_by(css(".lesson"), 0.0, (forecast.y + forecast.height - F64(height)).ceil())
+  expect_in_sight_together(tab, F64(width), F64(height), [".case", ".planner"])
+  tops = [".case", ".planner", ".notebook", ".tools"].map(part => tab.bounding_box(css(part)).y)
+  expect tops == tops.sorted() and not tab.overflows_horizontally(css("html"))
+}
+
+test "on an upright phone, the safe hides neither the focus nor the stars" {
+  set_time_limit(2m)
+  tab = open_planning("tea_caddy")
+  tab.resize(320, 568)
+  write(tab, [5, -2])
+  tab.focus("Run plan")
+  tab.scroll_by(css(".case"), 0.0, 2000.0)
+  tab.press("shift+tab")
+  expect_in_sight_together(tab, 320.0, 568.0, [".case", ".notebook :focus"])
+  tab.click("Run plan")
+  wait(3s)
+  expect_in_sight_together(tab, 320.0, 568.0, [".case", ".award", ".victory .row"])
+}
+
+test "on an upright phone, a safe that hasn't been scrolled to the top holds still as it opens" {
+  tab = open_planning("tea_caddy")
+  tab.resize(390, 844)
+  write(tab, [5, -2])
+  tab.scroll_by(css(".case"), 0.0, -2000.0)
+  tab.scroll_by(css(".case"), 0.0, 180.0)
+  locked = tab.bounding_box(css(".case"))
+  tab.click("Run plan")
+  wait(1s)
+  expect is_bar_down(tab) and locked.y > 0.0 and tab.bounding_box(css(".case")) == locked
+}
+
+// The stars' panel is taller than a small forecast, and so its buttons come where the plan's were.
+test "on an upright phone, a double click on Run plan that opens the safe leaves it open" {
+  tab = open_planning("tea_caddy")
+  tab.resize(320, 568)
+  play(tab, [5, -1])
+  write(tab, [-1])
+  tab.hover("Run plan")
+  tab.point_at("Run plan", 80.0, 10.0)
+  spot = tab.bounding_box("Run plan")
+  for _ in 0..2 {
+    tab.pointer_down()
+    tab.pointer_up()
+    wait(100ms)
+  }
+
+  expect is_bar_down(tab) and tab.bounding_box("Play again").overlaps(spot)
+}
+
 test "on a phone on its side, the whole safe fits with the forecast beside it" {
   set_time_limit(2m)
   tab = open_tab("/?safe={each("music_box", "queens_vault", "7123")}")

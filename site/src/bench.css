@@ -25,6 +25,11 @@ dd { margin: 0; color: var(--gold-light); font: 1.7rem / 1.15 var(--font-heading
   .tools { grid-template-columns: repeat(4, auto) }
 }
 
+/* On an upright phone, the plan goes between the forecast and these. */
+@media (orientation: portrait) and (width < 34rem) {
+  .tools, .advice, .turn-log { order: 2 }
+}
+
 /* On a phone on its side, only the name and the score go above the forecast. */
 @media (orientation: landscape) and (width >= 34rem) and (height < 32rem) {
   h2 { grid-row: 1; padding-inline-end: 6.5rem; font-size: clamp(1rem, 2.5vw, 1.3rem) }

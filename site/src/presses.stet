@@ -39,7 +39,11 @@ action note_lift(place: Point) {
 
 fn is_stray(event: MouseEvent) -> Bool {
   lifted_at = @just_lifted_at else return false
-  @control?.is_connected == false and lifted_at.distance(place_of(event)) <= double_click_reach
+  pressed = @control else return false
+
+  // Run plan stays when it opens the safe, but is disabled, and on a phone is pushed down the page.
+  has_gone = not pressed.is_connected or pressed.matches(":disabled")
+  has_gone and lifted_at.distance(place_of(event)) <= double_click_reach
 }
 
 fn swallow(event: Event) {
