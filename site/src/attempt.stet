@@ -127,6 +127,11 @@ pub fn Attempt.click(edit self, direction: Direction) {
     turn.clicks += direction.step
   } else if @slip() is not none {
     // This click undoes the slip on the wheels, so neither of them belongs in the log.
+    spec steady = @turns[@turns.size - 1].before
+    spec earlier = @turns[@turns.size - 2]
+    proof laws.a_slip_comes_back(
+      earlier.before, earlier.clicks, steady, direction.step, @train, next,
+    )
     @turns.remove(@turns.size - 1)
   } else {
     proof laws.may_go_on(@train, 0, @train, direction.step)

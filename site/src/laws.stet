@@ -82,6 +82,29 @@ pub proof fn turns_split(start: Train, first: Int, middle: Train, second: Int, e
   }
 }
 
+// After any turn, one click back and one click on leave every wheel and pin where the turn did.
+pub proof fn a_slip_comes_back(
+  start: Train,
+  clicks: Int,
+  steady: Train,
+  step: Int,
+  slipped: Train,
+  end: Train,
+) {
+  require (step == 1 and clicks > 0) or (step == -1 and clicks < 0)
+  require is_turn(start, clicks, steady)
+  require is_turn(steady, -step, slipped) and is_turn(slipped, step, end)
+  claim end == steady
+
+  // By induction from the dial outward, a slip only moves a wheel one click back along its turn.
+  prove every index in 0..start.wheels.size {
+    turned = travel(start.wheels, steady.wheels, index)
+    slip = travel(steady.wheels, slipped.wheels, index)
+    (slip == 0 or (slip == -1 and turned > 0) or (slip == 1 and turned < 0))
+      and end.wheels[index] == steady.wheels[index]
+  }
+}
+
 // Every notch is a whole number of laps from the bar.
 pub spec fn is_lined_up(train: Train) -> Bool {
   every wheel in train.wheels { wheel.position % wheel.size == 0 }
