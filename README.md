@@ -32,7 +32,7 @@ Decided here:
 - The browser saves the best result for each safe, and whether the sound is on. It doesn't save an attempt that's under way: a reload, Back or another safe loses it, and so does R or Start over, which can't be undone.
 - Any other control stops a long turn where it is. A press on the forecast only stops it, and makes no new turn. A double click there counts as one press, if its second comes at the same spot within a quarter of a second.
 - The first finger on the dial holds it, and the last one on the forecast aims it. A press that the browser takes away makes no further turn.
-- If a press makes its control go, as opening a safe or closing a dialog does, the rest of that tap or double click does nothing to what takes its place.
+- If a press makes its control go or disables it, as opening a safe or closing a dialog does, the rest of that tap or double click does nothing to what takes its place.
 - The page holds still while a safe opens. If the stars are then out of sight, it scrolls to them.
 - A crossed belt is drawn heavier than an open one, and every belt runs in front of the bar's fingers.
 - At 1280 by 800, the safe, its forecast and six lines of a plan are in sight together, and a longer plan scrolls. On an upright phone nothing scrolls sideways, and on one that's on its side the whole safe fits, with the forecast beside it.
@@ -77,8 +77,10 @@ These hold for every train of wheels, in any call that returns, which one that o
 - **The wheels.** Every click of a pin either takes up slack or moves its wheel. A wheel only moves the way that its pin is going, with the pin against that end of the slot. The numbers are whole because their type is.
 - **A long turn** leaves the wheels and pins just where its single clicks would. It makes all of its clicks, unless one of them lines up every notch, and then it stops on the first that does.
 - **The bar.** An attempt is open exactly when every notch is a whole number of laps from the bar. No click, turn or undo changes an open attempt.
-- **The log.** Replayed from the train that the attempt began with, it gives the wheels as they stand. The count of changes starts at zero. A click or a turn that's made adds one if it reverses the last turn, and otherwise adds nothing.
-- **Undo** takes back exactly the last click, or the last turn, in the log and on the wheels. It never opens a safe.
+- **The log.** Replayed from the train that the attempt began with, it gives the wheels as they stand. The count of changes starts at zero. A click or a turn that's made takes one off if it forgives a slip, adds one if it otherwise reverses the last turn, and else adds nothing.
+- **A slip** counts as a change, and is forgiven just when the safe is still shut and the next click goes the earlier way. Every wheel and pin, the log and the count are then just as they were before the slip.
+- **Slips can't beat par.** If the bare wheels can't be lined up in fewer changes than some number, no attempt opens the safe in fewer, whatever it's been forgiven. That each safe's par is such a number is only tested.
+- **Undo** takes back exactly the log's last click, or its last turn, in the log and on the wheels. It never opens a safe.
 - **Fumbling can be wiped out.** After any attempt, a clockwise turn that's longer than all the slack together, and ends more than that far past the dial's start, leaves the wheels as if nothing had come before it. That a safe can be opened from there is only tested.
 - **The forecast.** A wheel stays still for just the turns in its band, and is set by just the turns that are found for it. The chart has one row for each wheel, with that wheel's numbers, and the most slack first. That's about the wheels alone, so it takes no account of the bar ending a turn early. How wide the chart is, and which turn a pointer means, are only tested.
 - **Stars** follow the rule above, given the changes, par and whether there was a hint. Finding par and remembering the hint are only tested.
@@ -101,7 +103,8 @@ For all twelve safes and all 5,000 of the workshop's:
 By examples and random inputs:
 
 - **Hints.** From the middle of an attempt, following them opens the safe in the changes promised. The solver is also compared with the plain search on random trains.
-- **The plan.** Its readings are compared with a plain model on random trains, and runs are stopped at every click. Page tests write, change, run and revise plans by mouse, finger and keyboard, and use every control in the middle of a run. They measure what's in sight at 1280 by 800, and on phones either way up.
+- **Slips.** A second plain search, which makes slips and forgives them, gives the same par for the twelve safes and a sample of the workshop's, and the same total as a hint just after a slip. Page tests slip by the keys and the buttons, with Undo, the forecast and a plan.
+- **The plan.** Its readings are compared with a plain model on random trains, and runs are stopped at every click. Page tests write, change, run and revise plans by mouse, finger and keyboard, and use every control in the middle of a run. They measure what's in sight at 1280 by 800, and on phones either way up, and that an upright phone's pinned safe hides neither the focus nor the stars.
 - **Everything on the screen.** Page tests read back the wheels, pins, belts, chart and score, and play through the cabinet. They measure the picture to see that the bar's fingers rest on the rims until the last click and then fall into the notches, that notches and pins are seen at their angles, that the door swings clear, and that the safe holds still as it opens in windows of six sizes.
 - **Input:** drags, touches, second fingers, lost presses, double clicks, every button and key in the middle of a long turn, and quick presses on each control that then goes.
 - **Addresses and saving:** Back and Forward, reloads, two tabs, what a hint costs, and saves that are old, damaged or refused.
@@ -116,7 +119,7 @@ It's all in site/src.
 
 | Files | What they have |
 |-|-|
-| train, laws, gathering, attempt | The clockwork, its laws and their proofs, and one try at a safe |
+| train, laws, gathering, attempt, fairness | The clockwork, its laws and their proofs, and one try at a safe |
 | forecast, chart, solver, hints | What a turn will do, and the best turns to make |
 | plan, readings, promise | The player's plan, what it would do, and the proof that a run does that |
 | safe, showpieces, workshop, choice, progress | The safes, and what's been won |
