@@ -72,23 +72,23 @@ The plan:
 - If any saved best can't be read, the page starts with none, and keeps the old text under `progress.unread`. The page never writes such a best itself.
 
 ## What's proved
-These hold for every train of wheels, in any call that returns, which one that overflows a 64-bit number doesn't. They're about the plain functions that the page calls. That it passes them the right values, and draws their answers, is only tested.
+These hold for every train of wheels, unless a number overflows or a call never ends. They cover the game's rules, and not the page that uses them. That a press or a drag makes the clicks that were meant, and that the page shows the right answers, is only tested.
 
 - **The wheels.** Every click of a pin either takes up slack or moves its wheel. A wheel only moves the way that its pin is going, with the pin against that end of the slot. The numbers are whole because their type is.
 - **A long turn** leaves the wheels and pins just where its single clicks would. It makes all of its clicks, unless one of them lines up every notch, and then it stops on the first that does.
 - **The bar.** An attempt is open exactly when every notch is a whole number of laps from the bar. No click, turn or undo changes an open attempt.
-- **The log.** Replayed from the train that the attempt began with, it gives the wheels as they stand. The count of changes starts at zero. A click or a turn that's made takes one off if it forgives a slip, adds one if it otherwise reverses the last turn, and else adds nothing.
+- **The log.** Replayed from the train that the attempt began with, it gives the wheels as they stand. The count of changes starts at zero. Reversing the last turn adds one, unless it forgives a slip, which takes one off. Carrying on adds nothing.
 - **A slip** counts as a change, and is forgiven just when the safe is still shut and the next click goes the earlier way. Every wheel and pin, the log and the count are then just as they were before the slip.
-- **Slips can't beat par.** If the bare wheels can't be lined up in fewer changes than some number, no attempt opens the safe in fewer, whatever it's been forgiven. That each safe's par is such a number is only tested.
-- **Undo** takes back exactly the log's last click, or its last turn, in the log and on the wheels. It never opens a safe.
-- **Fumbling can be wiped out.** After any attempt, a clockwise turn that's longer than all the slack together, and ends more than that far past the dial's start, leaves the wheels as if nothing had come before it. That a safe can be opened from there is only tested.
-- **The forecast.** A wheel stays still for just the turns in its band, and is set by just the turns that are found for it. The chart has one row for each wheel, with that wheel's numbers, and the most slack first. That's about the wheels alone, so it takes no account of the bar ending a turn early. How wide the chart is, and which turn a pointer means, are only tested.
+- **Slips can't beat par.** Forgiving slips never lets a safe be opened in fewer changes than it would take without forgiving them. That par is that fewest number is only tested.
+- **Undo** never opens a safe. Undo turn takes back exactly the last turn, in the log and on the wheels. Undo click takes back the last click, but it's only proved that making that click again restores the wheels and the log. That it rewinds, and doesn't just turn the dial back as a slip would, is only tested.
+- **Fumbling can be wiped out.** After any attempt, a long enough clockwise turn leaves the wheels as if nothing had come before it. Both its length and how far it ends past the dial's start must be more than all the slack together. That a safe can be opened from there is only tested.
+- **The forecast.** A wheel stays still for just the turns in its band, and every turn on the chart that would set it is found, and no other. Each wheel has its own row, with the most slack first. The forecast doesn't allow for the bar ending a turn early. How wide the chart is, and which turn a pointer means, are only tested.
 - **Stars** follow the rule above, given the changes, par and whether there was a hint. Finding par and remembering the hint are only tested.
-- **A recorded best** has the fewer changes and the more stars, of the new result and the best before it. No other safe's best is touched. The first unopened safe is the earliest that has no best.
+- **A recorded best** keeps the fewest changes and the most stars that the safe has been opened with. No other safe's best is touched. The first unopened safe is the earliest that has no best.
 - **A hint counts down** by the clicks that follow it, and goes once it's been finished, overshot or ignored. That it's good advice is only tested.
 - **A plan** has at most 20 lines, each of 1 to 99 clicks. A new line goes after the selected one, and is refused just when the plan is full, which changes nothing. Changing or deleting a line leaves the others alone. Reading a typed number is only tested.
 - **A line's reading** gives the wheels and the count of changes that its turn leads to, from the end of the line before. If the turn would open the safe, it names the first click that does, and later lines are never reached. Putting that into words, and marking it over par, are only tested.
-- **A run does what the plan read.** Take a click off the plan and make it, and every line that's left still ends with the same wheels and the same log. If that click finished its line, the safe is just as that line said. So it makes no difference where a run stops. That the page makes each click that it takes off is only tested.
+- **A run does what the plan read.** Each line ends with the wheels and the count that it read, wherever the run is stopped on the way. That the page makes each click that it takes off the plan is only tested.
 - **Revise** puts the log's turns in front of the lines, in order, and leaves the wheels as they began. It's refused just when the safe is open or the turns wouldn't fit, and then changes nothing. That a hint still counts is only tested.
 
 The compiler also checks that only the dial, its keys, a long turn and a run can sound a note or save a best. That writing a plan starts none of those, and moves no wheel, is only tested.
