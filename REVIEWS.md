@@ -42,3 +42,46 @@ Since slips were forgiven, the claim on `Attempt.undo_click` also allows turning
 - A 300-turn log with a 20-line plan of 99s, and the safe with the most slack, 7045, in eight windows from 320 pixels wide.
 
 I didn't try another browser, a real phone, an on-screen keyboard or the sound.
+
+## 2027-01-09, a second review, at 2e65680
+Three bugs, all seen in the built page in Chromium, with emulated touch. The first two are close to the first review's bug 1, since the page shifts under a finger at its foot. But both also happen with no hint, so check a fix for that bug against them.
+
+### 1. Tapping Undo twice deletes a line of the plan, or turns it round
+**Input.** Open `?safe=queens_vault` at 390 by 844, switch on Planning, and write -25, +13, -10, +8, -4, +2. Turn the dial -3, +2. Tap Hint, and scroll to the foot of the page. The hint says to undo or start over. Tap Undo turn near its right end, and a second later tap the same spot again.
+
+**Right answer.** An empty log, and the same six lines. README.md says "Turning by hand, Undo and Start over leave the lines as written". The same taps give just that if Hint isn't tapped.
+
+**What it did.** After the first tap the buttons jumped 70 pixels down, and the second tap **deleted line 6**. The log was left at -3. There's no notice, and no undo for a deleted line.
+- Two taps on the middle of Undo click **changed line 6 from +2 to -2**, and undid one click.
+- Both happen with 0.6 seconds between the taps, and at 844 by 390. With 0.3 seconds, the plan is safe, but the second tap undoes nothing.
+- With no hint, add a seventh line of -5 and make the log -3, +2, -3, +2, -3, +2, -3, which takes two rows. The buttons jumped 32 pixels, and a second tap on the upper right of Undo turn deleted line 7.
+
+### 2. A drag that forgives a slip can add two changes of direction
+**Input.** Open `?safe=queens_vault` at 390 by 844, with Planning off and no hint. Make -3, +2, -3, +2, -3, +2, and then slip by -1, which starts a second row of the log. Scroll to the foot of the page, where the dial and the log are both in sight. Put a finger on the dial's right, and slide it steadily clockwise through 112 degrees, which is seven clicks.
+
+**Right answer.** The slip is forgiven, and the log ends in +8, with 5 changes. The same drag gives just that if the page isn't scrolled.
+
+**What it did.** The log was **-3, +2, -3, +2, -3, +2, -3, +9, with 7 changes**, though the finger never went back. Begun at the dial's top, the drag ended the log in +4, and from its left in +7. Both of those times, the safe had jumped 32 pixels.
+
+### 3. A touch that only stops the page scrolling makes a turn
+**Input.** Open `?safe=queens_vault` at 390 by 844 or 390 by 664. Flick the page up, by 80 pixels in 80 ms. While it's still gliding, touch the forecast to stop it, and lift the finger.
+
+**Right answer.** The page stops, and that's all. The browser sends no click for such a touch, and on the button beside the dial it turns nothing. The forecast is sliding past, so the touch can't have been aimed at a turn.
+
+**What it did.** The page stopped, and **the dial turned +12**, the turn that was under the finger. With Planning on, a line of +12 went into the plan. It happened in all 15 tries, as +10 in two of them.
+
+### For the owner to decide
+- **A pinch on the forecast turns the dial, and doesn't zoom.** Spreading two fingers on the Queen's Vault at 390 by 844 made +18. README.md does say that the last finger aims.
+- **A quick swipe straight across the dial can spin it.** At 390 by 844, a swipe up through its middle made -11 in 7 of 24 tries at 20 to 30 pixels a step, and nothing at 12. A player who swipes there to scroll will meet it.
+- **Choosing the safe that's on the bench does nothing.** If it's open, it stays open. From `?safe=tea_caddy&x=1`, Back then left it open too, where README.md says "locked again".
+- **In a light high-contrast theme,** the page goes white, and the notches' outlines and the forecast's line at 0 are white too.
+
+### What I tried, and found nothing in
+- Hints from the middle of 120 attempts on safes of six and seven wheels, followed to the opening, against a plain search of my own. The twelve pars agreed too, and the Sleeping Cat opens at par without waking its two wheels.
+- The time to show each workshop safe of six or seven wheels. None was slow.
+- Wins in two pages of one tab, with Back between them, from the browser's cache. Both bests were kept. Storage that's blocked gives a notice, and the page works from a subfolder.
+- Keys while a dialog is open, a held Enter, where the keys go after a run, Stop, Revise and Delete, and double clicks on Cabinet and How to play.
+- The notes that are started by a click, by Undo, by an opening and with the sound off.
+- 2,700 random presses and keys with Planning on, mixed with runs, Back and turning the phone. Nothing threw, and nothing scrolled sideways.
+
+I didn't try another browser, a real phone, an on-screen keyboard or a screen reader, and I didn't listen to the sound.
