@@ -1,0 +1,98 @@
+// Nothing moves from under the hand, wherever the page is scrolled.
+import test_tabs { BrowserTab, css, wait }
+import ./browsing { is_bar_down, log, planned_turns, play, score, stars, write }
+import ./hand { Hand, Pointer, open_with, spot_in }
+
+with test_tabs
+
+const vault_plan: List<Int> = [-25, 13, -10, 8, -4, 2]
+
+fn drag_after_hint(hand: Hand, from: F64, through: F64) {
+  tab = hand.tab
+  tab.click("Hint")
+  hand.scroll_to_foot()
+  safe = tab.bounding_box(css(".case"))
+  hand.drag(from, through)
+  expect tab.bounding_box(css(".case")) == safe
+  expect score(tab)[0] == "0" and tab.count(css(".hint")) == 0 and not is_bar_down(tab)
+}
+
+test "a drag that finishes a hint at the foot of the page makes just its own clicks" {
+  set_time_limit(2m)
+  (safe, through, clicks) = each(("writing_case", 113.0, 7), ("tea_caddy", 83.0, 5))
+  hand = open_with(:finger, safe)
+  drag_after_hint(hand, each(0.0, 90.0), through)
+  expect log(hand.tab) == [clicks]
+}
+
+test "so does a mouse's drag of more than a lap" {
+  set_time_limit(2m)
+  hand = open_with(:mouse, "queens_vault", width: 1280, height: 600)
+  drag_after_hint(hand, 270.0, -383.0)
+  expect log(hand.tab) == [-25]
+}
+
+test "a drag that forgives a slip at the foot of the page makes just its own clicks" {
+  set_time_limit(2m)
+  hand = open_with(:finger, "queens_vault")
+  play(hand.tab, [-3, 2, -3, 2, -3, 2, -1])
+  hand.scroll_to_foot()
+  hand.drag(each(90.0, 0.0, 270.0), 112.0)
+  expect log(hand.tab) == [-3, 2, -3, 2, -3, 8] and score(hand.tab)[0] == "5"
+}
+
+fn planned_vault(lines: [Int], turns: [Int]) -> Hand {
+  hand = open_with(:finger, "queens_vault")
+  hand.tab.click("Planning")
+  write(hand.tab, lines)
+  hand.tab.focus("Run plan")
+  play(hand.tab, turns)
+  hand
+}
+
+fn tap_twice_at_foot(hand: Hand, button: Str, across: F64, down: F64) {
+  hand.scroll_to_foot()
+  spot = spot_in(hand.tab.bounding_box(button), across: across, down: down)
+  for _ in 0..2 {
+    hand.tap(spot)
+    wait(1s)
+  }
+}
+
+test "two taps on Undo after a hint undo twice, and leave the plan as written" {
+  set_time_limit(2m)
+  (button, across, left) = each(("Undo turn", 0.9, List<Int>()), ("Undo click", 0.5, [-3]))
+  hand = planned_vault(vault_plan, [-3, 2])
+  hand.tab.click("Hint")
+  tap_twice_at_foot(hand, button, across, 0.5)
+  expect (log(hand.tab), planned_turns(hand.tab)) == (left, vault_plan)
+}
+
+test "two taps on Undo that take a row off the log leave the plan as written" {
+  set_time_limit(2m)
+  hand = planned_vault(vault_plan + [-5], [-3, 2, -3, 2, -3, 2, -3])
+  tap_twice_at_foot(hand, "Undo turn", 0.9, 0.1)
+  expect (log(hand.tab), planned_turns(hand.tab)) == ([-3, 2, -3, 2, -3], vault_plan + [-5])
+}
+
+test "a scrolled safe holds still as it opens, and then the stars come into sight" {
+  set_time_limit(2m)
+  (width, height, scrolled) =
+    each((390, 844, 175.0), (390, 844, 5000.0), (768, 1024, 5000.0), (1280, 600, 5000.0))
+  hand = open_with(:finger, "queens_vault", width: width, height: height)
+  tab = hand.tab
+  play(tab, [-25, 13, -10, 8, -4, 1])
+  hand.scroll_to(scrolled)
+  locked = tab.bounding_box(css(".case"))
+  always(
+    () => tab.bounding_box(css(".case")) == locked,
+    () => {
+      hand.tap(spot_in(tab.bounding_box("One click clockwise")))
+      wait(1400ms)
+    },
+  )
+
+  wait(1s)
+  award = tab.bounding_box(css(".award"))
+  expect stars(tab) == 3 and 0.0 <= award.y and award.y + award.height <= F64(height)
+}
