@@ -1,5 +1,6 @@
 // Nothing moves from under the hand, wherever the page is scrolled.
-import test_tabs { BrowserTab, css, wait }
+import random
+import test_tabs { BoundingBox, BrowserTab, css, wait }
 import ./browsing { is_bar_down, log, planned_turns, play, score, stars, write }
 import ./hand { Hand, Pointer, open_with, spot_in }
 
@@ -95,4 +96,50 @@ test "a scrolled safe holds still as it opens, and then the stars come into sigh
   wait(1s)
   award = tab.bounding_box(css(".award"))
   expect stars(tab) == 3 and 0.0 <= award.y and award.y + award.height <= F64(height)
+}
+
+// Each layout, and the narrowest windows of some, where words wrap.
+const windows = [
+  (300, 568), (390, 844), (568, 320), (590, 360), (844, 390), (768, 1024), (1280, 600), (1280, 800),
+]
+
+// The keys for a slip, a longer turn, each Undo and a hint.
+const moves = ["left", "right", "left left", "right right", "backspace", "z", "h"]
+
+const controls = ".case, .switch, .handle, .plot, button:not(.victory *, .lines *)"
+
+fn expect_to_hold_still(tab: BrowserTab, parts: Str, keys: Str) {
+  before = tab.bounding_boxes(css(parts))
+  for key in keys.words() {
+    tab.press(key)
+    expect (key, tab.bounding_boxes(css(parts))) == (key, before)
+  }
+}
+
+// Whatever comes and goes on the page, from wherever it's been scrolled.
+test "no turn, Undo, hint or opening moves the safe or a control, and none changes the plan" {
+  set_time_limit(5m)
+  (width, height) = windows[each(0..windows.size)]
+  lines = each(List<Int>(), vault_plan)
+  hand = open_with(:mouse, "queens_vault", width: width, height: height)
+  tab = hand.tab
+  if not lines.is_empty() { tab.click("Planning") }
+  write(tab, lines)
+  tab.focus("Hint")
+
+  // The count of changes gains a digit on the way, and the log a row or two.
+  for _ in 0..6 { expect_to_hold_still(tab, controls, "right right left left") }
+  var rng = random.new(width * height + lines.size)
+  for _ in 0..20 {
+    hand.scroll_to_foot()
+    if rng.below(3) == 0 { hand.scroll_by(-F64(rng.below(200))) }
+    expect_to_hold_still(tab, controls, moves[rng.below(moves.size)])
+  }
+
+  expect_to_hold_still(tab, controls, "h r")
+  expect planned_turns(tab) == lines
+  play(tab, [-25, 13, -10, 8, -4, 1])
+  hand.scroll_to_foot()
+  expect_to_hold_still(tab, ".case", "right")
+  expect is_bar_down(tab)
 }
