@@ -33,6 +33,8 @@ Decided here:
 - Any other control stops a long turn where it is. A press on the forecast only stops it, and makes no new turn. A double click there counts as one press, if its second comes at the same spot within a quarter of a second.
 - The first finger on the dial holds it, and the last one on the forecast aims it. A press that the browser takes away makes no further turn.
 - If a press makes its control go or disables it, as opening a safe or closing a dialog does, the rest of that tap or double click does nothing to what takes its place.
+- **Turning the dial, undoing and opening the safe never move the safe, or the control that's in use,** wherever the page is scrolled. If something goes from a scrolled page, it leaves blank room at the foot, until that's scrolled out of sight.
+- **Undo never adds a turn to the log, or changes a line of the plan.**
 - The page holds still while a safe opens. If the stars are then out of sight, it scrolls to them.
 - A crossed belt is drawn heavier than an open one, and every belt runs in front of the bar's fingers.
 - At 1280 by 800, the safe, its forecast and six lines of a plan are in sight together, and a longer plan scrolls. On an upright phone nothing scrolls sideways, and on one that's on its side the whole safe fits, with the forecast beside it.
@@ -124,7 +126,7 @@ It's all in site/src.
 | plan, readings, promise | The player's plan, what it would do, and the proof that a run does that |
 | safe, showpieces, workshop, choice, progress | The safes, and what's been won |
 | layout, outlines, grip, words, music | Geometry, dragging, wording and notes, as plain functions |
-| game, keys, presses, sound | The page's state |
+| game, keys, presses, scrolling, sound | The page's state |
 | app, case, clockwork, dial, bench, planner, notebook, victory, cabinet, treasures, help | The views, each with its own style sheet. The forecast is planner, and the plan is notebook |
 
 It uses Stet's look, icons, dialogs, toasts and shortcuts. It leaves out extra/undo, because the log of turns already is the history, and its claims cover undoing. It leaves out extra/gestures and extra/zoomable, because they pan and zoom, and a dial has to be turned. The plan is a plain list: extra/data_table sorts and filters, where a plan's order is its meaning, and extra/sortable moves rows, where lines are only put in and deleted.

@@ -6,7 +6,8 @@ h1 { margin-inline-end: auto; color: var(--gold-light); font-size: clamp(1rem, 4
 header button { color: var(--mist) }
 header button[aria-pressed]:not(:hover) { background: none }
 
-main { display: grid; grid-template-columns: minmax(0, 1fr); gap: 0.9rem; max-width: 40rem; margin-inline: auto }
+/* The page never scrolls to follow a part that moves, and any spare room goes at its foot. */
+main { display: grid; grid-template-columns: minmax(0, 1fr); gap: 0.9rem; align-content: start; max-width: 40rem; margin-inline: auto; overflow-anchor: none }
 .bench { display: grid; grid-template-columns: minmax(0, 1fr); gap: 0.8rem; align-content: start }
 .heading, .mode { grid-area: 1 / 1 }
 .mode { place-self: start end }
@@ -29,9 +30,7 @@ main { display: grid; grid-template-columns: minmax(0, 1fr); gap: 0.9rem; max-wi
   .planning { --case-height: var(--pinned-height) }
   .planning .bench { display: contents }
   .planning .stage { position: sticky; top: 0; z-index: 1; backdrop-filter: blur(2rem) }
-
-  /* The plan moves when the stars take the forecast's place, and the page mustn't follow it. */
-  .plan { order: 1; overflow-anchor: none }
+  .plan { order: 1 }
 }
 
 /* On a phone on its side, the safe stays in sight while the rest scrolls past beside it. */

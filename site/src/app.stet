@@ -13,6 +13,7 @@ import ./keys
 import ./notebook { Notebook, PlanningSwitch }
 import ./planner { Planner }
 import ./presses
+import ./scrolling
 import ./sound
 import ./victory { Victory }
 
@@ -29,7 +30,7 @@ view Page() {
   <div class="page" on.mount={presses.catch_strays(element)} on.keydown={keys.press(event)}>
     <title>"{game.choice.title()} · The Glass Clockwork Safe"</title>
     <TopBar/>
-    <main class.planning={game.is_planning}>
+    <main class.planning={game.is_planning} on.mount={scrolling.hold_place(element)}>
       <Briefing class="heading"/>
       <PlanningSwitch class="mode"/>
       <div class="stage"><Case key={game.choice.code()}/></div>

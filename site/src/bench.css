@@ -37,6 +37,11 @@ dd { margin: 0; color: var(--gold-light); font: 1.7rem / 1.15 var(--font-heading
   .eyebrow, .lesson { order: 3 }
   .tools { grid-template-columns: repeat(2, 1fr) }
   .score { grid-template-columns: repeat(3, auto); padding-block: 0.15rem }
-  .score div { flex-flow: row wrap; gap: 0 0.4rem; align-items: baseline; justify-content: center }
+  .score div { flex-direction: column; white-space: nowrap }
   dd { font-size: 1.15rem }
+}
+
+/* Only the window decides whether the score takes one line, so a count that grows moves nothing. */
+@media (orientation: landscape) and (width >= 40rem) and (height < 32rem) {
+  .score div { flex-direction: row; gap: 0.4rem; align-items: baseline; justify-content: center }
 }

@@ -31,11 +31,16 @@ circle { fill: var(--tint) }
 .ruler line { stroke: var(--mist); opacity: 0.55 }
 .ruler text { fill: var(--mist); font-size: 0.7rem; text-anchor: middle }
 
-.caption { display: grid; place-content: center; min-height: 2.4rem; margin: 0.3rem 0 0 -1.3rem; padding-inline: 0.6rem; text-wrap: balance; color: var(--mist); font-size: 0.82rem; line-height: 1.35; text-align: center }
+/* Its height doesn't depend on its words, since the plan and the tools may be below it. */
+.caption { display: grid; place-content: center; height: 2.4rem; margin: 0.3rem 0 0 -1.3rem; padding-inline: 0.6rem; text-wrap: balance; color: var(--mist); font-size: 0.82rem; line-height: 1.35; text-align: center }
 
 @container (width < 19rem) {
   .planning .ways { font-size: 3.9cqi }
   .planning h3 { font-size: 5.2cqi }
+}
+
+@container (width < 16.5rem) {
+  .caption { height: 3.35rem }
 }
 
 @media (orientation: landscape) and (width >= 34rem) and (height < 32rem) {

@@ -1,0 +1,23 @@
+// Keeps the page where the player has scrolled it.
+import browser
+
+// The window's width when the page was last propped.
+var propped_width = 0.0
+
+// A browser scrolls back when a page gets too short for where it's scrolled, and that would move
+// everything under the hand. So whatever goes from `content`, it still reaches as far down the
+// window as it did. The spare room goes as it's scrolled out of sight.
+pub fn hold_place(content: HTMLElement) {
+  window.on_scroll(_ => prop(content))
+  window.on_resize(_ => prop(content))
+}
+
+fn prop(content: HTMLElement) {
+  // At another width, the page is laid out afresh, and its old height means nothing.
+  if window.inner_width != @propped_width { content.style.min_height = "" }
+  @propped_width = window.inner_width
+
+  box = content.get_bounding_client_rect()
+  height = if window.scroll_y > 0.0 { min(box.height, window.inner_height - box.top) } else { 0.0 }
+  content.style.min_height = "{height}px"
+}
