@@ -2,7 +2,7 @@
 import random
 import test_tabs { BoundingBox, BrowserTab, css, wait }
 import ./browsing { is_bar_down, log, planned_turns, play, score, stars, write }
-import ./hand { Hand, Pointer, open_with, spot_in }
+import ./hand { Hand, Pointer, open_with, spot_in, spot_on_dial }
 
 with test_tabs
 
@@ -40,6 +40,23 @@ test "a drag that forgives a slip at the foot of the page makes just its own cli
   hand.scroll_to_foot()
   hand.drag(each(90.0, 0.0, 270.0), 112.0)
   expect log(hand.tab) == [-3, 2, -3, 2, -3, 8] and score(hand.tab)[0] == "5"
+}
+
+test "the page scrolling under a hand that's on the dial makes no clicks" {
+  set_time_limit(2m)
+  hand = open_with(each(Pointer.finger, :mouse), "queens_vault")
+  (from, way) = each((0.0, 1), (90.0, -1), (200.0, -1), (270.0, 1))
+  dial = hand.tab.bounding_box(css(".handle"))
+  hand.land(spot_on_dial(dial, from))
+
+  // Going to a control that's out of sight scrolls the page down, and then up again.
+  for index, control in ["Hint", "Cabinet"] {
+    scrolled = hand.scrolled()
+    hand.tab.focus(control)
+    expect hand.scrolled() != scrolled
+    hand.slide(spot_on_dial(dial, from + F64(way * (index + 1)) * 47.0))
+    expect log(hand.tab) == [way * (index + 1) * 3]
+  }
 }
 
 fn planned_vault(lines: [Int], turns: [Int]) -> Hand {
