@@ -33,6 +33,7 @@ Decided here:
 - Any other control stops a long turn where it is. A press on the forecast only stops it, and makes no new turn. A double click there counts as one press, if its second comes at the same spot within a quarter of a second.
 - The first finger on the dial holds it, and the last one on the forecast aims it. A press that the browser takes away makes no further turn.
 - If a press makes its control go or disables it, as opening a safe or closing a dialog does, the rest of that tap or double click does nothing to what takes its place.
+- **A drag makes just the clicks that the hand made.** It goes round the dial as it stood when the hand landed, even if the page is then scrolled.
 - **Turning the dial, undoing and opening the safe never move the safe, or the control that's in use,** wherever the page is scrolled. If something goes from a scrolled page, it leaves blank room at the foot, until that's scrolled out of sight.
 - **Undo never adds a turn to the log, or changes a line of the plan.**
 - The page holds still while a safe opens. If the stars are then out of sight, it scrolls to them.

@@ -6,8 +6,17 @@ import ./game
 import ./grip { Grip }
 import ./layout { Point }
 
-fn hand_at(event: PointerEvent) -> Point {
-  Point { x: 2.0 * event.x / event.width - 1.0, y: 2.0 * event.y / event.height - 1.0 }
+// Where the dial's center is in the window.
+fn center_of(event: PointerEvent) -> Point {
+  Point {
+    x: event.client_x - event.x + event.width / 2.0,
+    y: event.client_y - event.y + event.height / 2.0,
+  }
+}
+
+fn hand_at(event: PointerEvent, center: Point) -> Point {
+  radius = event.width / 2.0
+  Point { x: (event.client_x - center.x) / radius, y: (event.client_y - center.y) / radius }
 }
 
 fn is_pressed(event: PointerEvent) -> Bool {
@@ -17,17 +26,21 @@ fn is_pressed(event: PointerEvent) -> Bool {
 pub view DialControls() {
   var grip: Grip? = none
 
+  // A drag goes round the dial as it stood when the hand landed, so only the hand can make a click.
+  var center = Point {}
+
   fn take_hold(event: PointerEvent) {
     if event.button != 0 or @grip is not none { return }
     game.catch_dial()
-    @grip = Grip(event.id, hand_at(event))
+    @center = center_of(event)
+    @grip = Grip(event.id, hand_at(event, @center))
   }
 
   fn follow(event: PointerEvent) {
     // If a press is taken away before it has moved, this is the only sign of it.
     if not is_pressed(event) { return let_go(event) }
     if edit @grip is some(held) and held.pointer == event.id {
-      game.turn(held.move_to(hand_at(event)))
+      game.turn(held.move_to(hand_at(event, @center)))
     }
   }
 
