@@ -115,6 +115,35 @@ test "a scrolled safe holds still as it opens, and then the stars come into sigh
   expect stars(tab) == 3 and 0.0 <= award.y and award.y + award.height <= F64(height)
 }
 
+// The stars need more room than the Tea Caddy's forecast, and mostly less than the Queen's Vault's.
+test "on a phone, Run plan and Stop hold still while a run opens the safe" {
+  set_time_limit(2m)
+  (width, height) = each((390, 844), (844, 390))
+  (safe, turns) = each(("tea_caddy", [5, -1][..]), ("queens_vault", [-25, 13, -10, 8, -4, 1][..]))
+  hand = open_with(:finger, safe, width: width, height: height)
+  tab = hand.tab
+  tab.click("Planning")
+  play(tab, turns)
+  write(tab, [turns[turns.size - 1]])
+  hand.scroll_to(250.0)
+  buttons = tab.bounding_boxes(css(".actions button"))
+  always(
+    () => tab.bounding_boxes(css(".actions button")) == buttons,
+    () => {
+      hand.tap(spot_in(buttons[0]))
+      wait(700ms)
+
+      // This comes too late to stop the run.
+      hand.tap(spot_in(buttons[1]))
+      wait(700ms)
+    },
+  )
+
+  wait(1s)
+  (panel, next) = (tab.bounding_box(css(".victory")), tab.bounding_box("Next safe"))
+  expect stars(tab) == 3 and next.y + next.height <= min(panel.y + panel.height, F64(height))
+}
+
 // Each layout, and the narrowest windows of some, where words wrap.
 const windows = [
   (300, 568), (390, 844), (568, 320), (590, 360), (844, 390), (768, 1024), (1280, 600), (1280, 800),
@@ -157,6 +186,6 @@ test "no turn, Undo, hint or opening moves the safe or a control, and none chang
   expect planned_turns(tab) == lines
   play(tab, [-25, 13, -10, 8, -4, 1])
   hand.scroll_to_foot()
-  expect_to_hold_still(tab, ".case", "right")
+  expect_to_hold_still(tab, ".case, .switch, .controls button", "right")
   expect is_bar_down(tab)
 }
