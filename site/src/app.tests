@@ -153,7 +153,7 @@ test "on an upright phone, a safe that hasn't been scrolled to the top holds sti
   expect is_bar_down(tab) and locked.y > 0.0 and tab.bounding_box(css(".case")) == locked
 }
 
-// The stars' panel is taller than a small forecast, and so its buttons come where the plan's were.
+// The stars' panel is taller than a small forecast, and its buttons will come where the plan's are.
 test "on an upright phone, a double click on Run plan that opens the safe leaves it open" {
   tab = open_planning("tea_caddy")
   tab.resize(320, 568)
@@ -168,7 +168,7 @@ test "on an upright phone, a double click on Run plan that opens the safe leaves
     wait(100ms)
   }
 
-  expect is_bar_down(tab) and tab.bounding_box("Play again").overlaps(spot)
+  expect is_bar_down(tab) and tab.bounding_box("Run plan") == spot
 }
 
 test "on a phone on its side, the whole safe fits with the forecast beside it" {

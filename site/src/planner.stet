@@ -1,4 +1,5 @@
 // Draws the forecast chart, on which a long turn can be tried out, and then made or planned.
+import browser
 import ./chart { Chart, Row }
 import ./game
 import ./presses { double_click_reach, double_click_time }
@@ -9,6 +10,13 @@ const mouse_snap = 6.0
 const finger_snap = 14.0
 
 live chart = Chart(game.viewpoint.train)
+
+// How tall the forecast was when it was last drawn, in pixels.
+pub var last_height = 0.0
+
+fn measure(forecast: HTMLElement) {
+  ResizeObserver(_ => @last_height = forecast.get_bounding_client_rect().height).observe(forecast)
+}
 
 fn aim(event: PointerEvent) {
   is_inside = 0.0 <= event.x <= event.width and 0.0 <= event.y <= event.height
@@ -64,6 +72,7 @@ pub view Planner() {
     aria-label={
       if game.forecast_line > 0 { "Forecast after line {game.forecast_line}" } else { "Forecast" }
     }
+    on.mount={measure(element)}
   >
     <div class="ways" aria-hidden="true">
       <span>"← counterclockwise"</span><Title/><span>"clockwise →"</span>

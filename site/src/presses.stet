@@ -41,7 +41,7 @@ fn is_stray(event: MouseEvent) -> Bool {
   lifted_at = @just_lifted_at else return false
   pressed = @control else return false
 
-  // Run plan stays when it opens the safe, but is disabled, and on a phone is pushed down the page.
+  // Run plan stays when it opens the safe, but is disabled.
   has_gone = not pressed.is_connected or pressed.matches(":disabled")
   has_gone and lifted_at.distance(place_of(event)) <= double_click_reach
 }

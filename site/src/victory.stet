@@ -2,22 +2,30 @@
 import browser
 import icons { Icon }
 import ./game
+import ./planner
 import ./treasures { StarRow }
 import ./words
 
 // The bar has dropped and the door has swung by then. Their timing is in the style sheets.
 const opening_time = 1500ms
 
-// In a small window this panel is below the fold, and scrolling to it hides the safe.
-fn present(panel: HTMLElement) {
-  panel.focus(prevent_scroll: true)
-  await sleep(opening_time)
-  panel.scroll_into_view(block: :nearest)
-}
-
 pub view Victory() {
+  var is_opening = true
+
+  // In a small window this panel is below the fold, and scrolling to it hides the safe.
+  fn present(panel: HTMLElement) {
+    panel.focus(prevent_scroll: true)
+    await sleep(opening_time)
+    @is_opening = false
+    await next_draw()
+    panel.scroll_into_view(block: :nearest)
+  }
+
   <section
     class="victory"
+    class.planning={game.is_planning}
+    class.opening={@is_opening}
+    style.--forecast-height="{planner.last_height}px"
     aria-labelledby="victory-title"
     tabindex="-1"
     on.mount={await present(element)}
