@@ -1,6 +1,7 @@
+import random
 import test_tabs { css, wait }
 import ./browsing { log, planned_turns }
-import ./hand { Hand, Pointer, open_with, spot_in, spot_on_dial }
+import ./hand { Hand, Pointer, open_with, spot_in }
 import ./layout { Point }
 
 with test_tabs
@@ -41,4 +42,45 @@ test "a touch on the forecast that stops a glide picks nothing, and one half a s
   wait(500ms)
   hand.tap(column(hand, 10))
   expect turns_at_rest(hand) == if is_planning { ([], [10]) } else { ([10], []) }
+}
+
+// These two act on a finger's landing and lifting. Everything else waits for a click, which the
+// browser doesn't send for a touch that stops a glide.
+test "however a touch stops a glide, on the forecast or the dial, it changes nothing" {
+  set_time_limit(3m)
+  surface = css(each(".plot", ".handle"))
+  hand = vault(:finger, each(false, true))
+  tab = hand.tab
+  hand.scroll_to(120.0)
+  untouched = tab.screen()
+  var rng = random.new(6)
+  for round in 0..8 {
+    way = if round % 2 == 0 { 1.0 } else { -1.0 }
+    glide(hand, 40.0 * way)
+
+    // Near its end, a glide may not move for several frames.
+    wait(Duration.from_ms(rng.below(150)))
+    box = tab.bounding_box(surface)
+    hand.land(spot_in(box, across: 0.2 + 0.6 * rng.float(), down: 0.2 + 0.6 * rng.float()))
+    wait(Duration.from_ms(rng.below(800)))
+    hand.lift()
+    wait(1s)
+    expect tab.screen() == untouched
+  }
+}
+
+test "a mouse can't stop a glide, so it picks straight after a scroll" {
+  hand = vault(:mouse, false)
+  glide(hand, 80.0)
+  hand.tap(column(hand, 10))
+  expect turns_at_rest(hand) == ([10], [])
+}
+
+test "a touch that stops a glide still stops a long turn" {
+  hand = vault(:finger, false)
+  hand.tap(column(hand, -28))
+  glide(hand, 80.0)
+  wait(150ms)
+  hand.tap(column(hand, 10))
+  expect turns_at_rest(hand) == ([-5], [])
 }
