@@ -31,6 +31,7 @@ Decided here:
 - Par is the fewest changes that open the safe. Opening it earns one star, coming within two changes of par earns two, and par without a hint earns three. Starting over forgets the hint, so hints can be read and then copied for three stars.
 - The browser saves the best result for each safe, and whether the sound is on. It doesn't save an attempt that's under way: a reload, Back or another safe loses it, and so does R or Start over, which can't be undone.
 - Any other control stops a long turn where it is. A press on the forecast only stops it, and makes no new turn. A double click there counts as one press, if its second comes at the same spot within a quarter of a second.
+- **A touch that only stops the page gliding turns nothing and writes nothing.** A finger or a pen that lands on the forecast within a quarter of a second of the page scrolling is taken to be one.
 - The first finger on the dial holds it, and the last one on the forecast aims it. A press that the browser takes away makes no further turn.
 - If a press makes its control go or disables it, as opening a safe or closing a dialog does, the rest of that tap or double click does nothing to what takes its place.
 - **A drag makes just the clicks that the hand made.** It goes round the dial as it stood when the hand landed, even if the page is then scrolled.
@@ -71,6 +72,7 @@ The plan:
 ## Limits
 - The address only names the safe once the page's own links or buttons have been used, so a bookmark of the bare address moves on with the player. Win there, paste in another link and go Back, and a page that's loaded afresh shows the next safe. Any new link in the page has to call `game.mark_place()`.
 - A double click that's slower than a quarter of a second is two presses. On the forecast, it stops a long turn partway, makes a turn of one click twice, or puts two lines in the plan.
+- The page can't tell a glide from any other scroll. So a tap on the forecast that's meant, but comes within a quarter of a second of one, picks nothing and has to be made again. A mouse never has to wait.
 - The workshop's bests are saved, but never shown. An order is drawn at random, so it may be a safe that's been opened, or the one on the bench.
 - If any saved best can't be read, the page starts with none, and keeps the old text under `progress.unread`. The page never writes such a best itself.
 

@@ -30,7 +30,7 @@ view Page() {
   <div class="page" on.mount={presses.catch_strays(element)} on.keydown={keys.press(event)}>
     <title>"{game.choice.title()} · The Glass Clockwork Safe"</title>
     <TopBar/>
-    <main class.planning={game.is_planning} on.mount={scrolling.hold_place(element)}>
+    <main class.planning={game.is_planning} on.mount={scrolling.watch(element)}>
       <Briefing class="heading"/>
       <PlanningSwitch class="mode"/>
       <div class="stage"><Case key={game.choice.code()}/></div>

@@ -3,6 +3,7 @@ import browser
 import ./chart { Chart, Row }
 import ./game
 import ./presses { double_click_reach, double_click_time }
+import ./scrolling
 import ./words
 
 // How near a landing has to be to catch the pointer, in pixels.
@@ -51,6 +52,9 @@ pub view Planner() {
       game.catch_dial()
       return allow_for_double_click(event.x)
     }
+
+    // Nor can one that only stops the page.
+    if (event.touch or event.pen) and scrolling.may_be_gliding { return }
 
     @pressed_by = event.id
     aim(event)

@@ -1,17 +1,31 @@
-// Keeps the page where the player has scrolled it.
+// Keeps the page where the player has scrolled it, and knows if it may still be gliding.
 import browser
+
+// A browser doesn't say if a touch stopped a glide, so any scroll counts as one for this long.
+const glide_time = 250ms
+
+pub live may_be_gliding = note_scroll.running
 
 // The window's width when the page was last propped.
 var propped_width = 0.0
 
+pub fn watch(content: HTMLElement) {
+  window.on_resize(_ => prop(content))
+  window.on_scroll(_ => {
+    prop(content)
+    note_scroll()
+  })
+}
+
+action note_scroll() {
+  restart if running
+
+  await sleep(glide_time)
+}
+
 // A browser scrolls back when a page gets too short for where it's scrolled, and that would move
 // everything under the hand. So whatever goes from `content`, it still reaches as far down the
 // window as it did. The spare room goes as it's scrolled out of sight.
-pub fn hold_place(content: HTMLElement) {
-  window.on_scroll(_ => prop(content))
-  window.on_resize(_ => prop(content))
-}
-
 fn prop(content: HTMLElement) {
   // At another width, the page is laid out afresh, and its old height means nothing.
   if window.inner_width != @propped_width { content.style.min_height = "" }
