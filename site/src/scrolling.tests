@@ -1,6 +1,6 @@
 import random
 import test_tabs { css, wait }
-import ./browsing { log, planned_turns }
+import ./browsing { log, planned_turns, play }
 import ./hand { Hand, Pointer, open_with, spot_in }
 import ./layout { Point }
 
@@ -83,4 +83,27 @@ test "a touch that stops a glide still stops a long turn" {
   wait(150ms)
   hand.tap(column(hand, 10))
   expect turns_at_rest(hand) == ([-5], [])
+}
+
+type Release = scrolling_up | turning_the_tablet
+
+test "the room that's left at the foot of the page goes when it's no longer needed" {
+  set_time_limit(2m)
+  hand = open_with(:finger, "queens_vault", width: 768, height: 1024)
+  tab = hand.tab
+  bare = tab.bounding_box(css("main")).height
+  for _ in 0..20 { play(tab, [2, -2]) }
+  hand.scroll_to_foot()
+  tab.press("r")
+  expect tab.bounding_box(css("main")).height > bare
+  match each(Release.scrolling_up, :turning_the_tablet) {
+    :scrolling_up => {
+      hand.scroll_to(0.0)
+      expect tab.bounding_box(css("main")).height == bare
+    }
+    :turning_the_tablet => {
+      tab.resize(1024, 768)
+      expect tab.bounding_box(css("main")).height < 768.0
+    }
+  }
 }
