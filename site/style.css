@@ -5,6 +5,7 @@
 :root {
   color-scheme: dark;
   scrollbar-gutter: stable; /* A scroll bar that comes or goes mustn't resize the safe. */
+  background: #060a18;
   --font-heading: "Iowan Old Style", "Palatino Linotype", Palatino, Georgia, "Liberation Serif", serif;
   --radius: 10px;
   --night: #0a1226;
