@@ -27,7 +27,10 @@ pub fn spot_on_dial(dial: BoundingBox, degrees: F64) -> Point {
 pub fn Hand.scrolled(self) -> F64 { -@tab.bounding_box(css("html")).y }
 
 pub fn Hand.land(self, spot: Point) {
-  if @pointer == :finger { return @tab.finger_down(css("html"), spot.x, spot.y + @scrolled()) }
+  if @pointer == :finger {
+    return @tab.finger_down(css("html"), spot.x, spot.y + @scrolled())
+  }
+
   @slide(spot)
   @tab.pointer_down()
 }
@@ -53,7 +56,10 @@ pub fn Hand.drag(self, from: F64, through: F64) {
   dial = @tab.bounding_box(css(".handle"))
   @land(spot_on_dial(dial, from))
   steps = (through.abs() / 20.0).ceil().to_int_clamped()
-  for step in 1..=steps { @slide(spot_on_dial(dial, from + through * F64(step) / F64(steps))) }
+  for step in 1..=steps {
+    @slide(spot_on_dial(dial, from + through * F64(step) / F64(steps)))
+  }
+
   @lift()
 }
 
