@@ -85,7 +85,7 @@ These hold for every train of wheels, unless a number overflows or a call never 
 - **The log.** Replayed from the train that the attempt began with, it gives the wheels as they stand. The count of changes starts at zero. Reversing the last turn adds one, unless it forgives a slip, which takes one off. Carrying on adds nothing.
 - **A slip** counts as a change, and is forgiven just when the safe is still shut and the next click goes the earlier way. Every wheel and pin, the log and the count are then just as they were before the slip.
 - **Slips can't beat par.** Forgiving slips never lets a safe be opened in fewer changes than it would take without forgiving them. That par is that fewest number is only tested.
-- **Undo** never opens a safe. Undo turn takes back exactly the last turn, in the log and on the wheels. Undo click takes back the last click, but it's only proved that making that click again restores the wheels and the log. That it rewinds, and doesn't just turn the dial back as a slip would, is only tested.
+- **Undo** never opens a safe, or adds a turn to the log. Undo turn takes back exactly the last turn, in the log and on the wheels. Undo click takes just the last click out of the log, and puts every wheel and pin where the shorter log leaves them. That neither changes the plan is only tested.
 - **Fumbling can be wiped out.** After any attempt, a long enough clockwise turn leaves the wheels as if nothing had come before it. Both its length and how far it ends past the dial's start must be more than all the slack together. That a safe can be opened from there is only tested.
 - **The forecast.** A wheel stays still for just the turns in its band, and every turn on the chart that would set it is found, and no other. Each wheel has its own row, with the most slack first. The forecast doesn't allow for the bar ending a turn early. How wide the chart is, and which turn a pointer means, are only tested.
 - **Stars** follow the rule above, given the changes, par and whether there was a hint. Finding par and remembering the hint are only tested.

@@ -205,12 +205,28 @@ pub fn Attempt.undo_turn(edit self) {
 
 // Turning back a click would leave the far wheels where they are, so this replays the turn instead.
 pub fn Attempt.undo_click(edit self) {
+  // The last turn is a click shorter, or has gone if that was its only click. The wheels are where
+  // what's left of it puts them, and making the click again would lead back to where the undo
+  // began.
   claim if not old @is_open() and old @turns.last() is some(last) {
-    (old self).follows(self, if last.clicks > 0 { 1 } else { -1 })
+    step = if last.clicks > 0 { 1 } else { -1 }
+    at = old @turns.size - 1
+    is_shortened = if last.clicks == step {
+      @turns.size == at
+    } else {
+      @turns.size == at + 1 and @turns[at].clicks == last.clicks - step
+    }
+
+    is_shortened
+      and @turns[..at] == old @turns[..at]
+      and laws.is_turn(last.before, last.clicks - step, @train)
+      and (old self).follows(self, step)
   } else {
     identical(self, old self)
   }
 
+  // Undo is free, so it mustn't add a turn to the log, or be a way to open the safe.
+  claim @turns.size <= old @turns.size
   claim @is_open() == old @is_open()
 
   if not @can_undo() { return }

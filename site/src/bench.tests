@@ -1,5 +1,5 @@
 import test_tabs { css, open_tab }
-import ./browsing { logged_turns, notch_angles, score, turn }
+import ./browsing { log, logged_turns, notch_angles, pin_angles, score, turn }
 
 with test_tabs
 
@@ -27,6 +27,17 @@ test "a click, a turn or the whole attempt can be taken back" {
   expect score(tab)[0] == "0" and notch_angles(tab) == [210, 210, 210]
   tab.click("Start over")
   expect logged_turns(tab).is_empty() and notch_angles(tab) == [60, 120, 180]
+}
+
+test "Undo click rewinds the Orrery, and doesn't turn its dial back" {
+  eight = open_tab("/?safe=orrery")
+  turn(eight, 8)
+  expected = (notch_angles(eight), pin_angles(eight))
+  tab = open_tab("/?safe=orrery")
+  turn(tab, 9)
+  tab.click("Undo click")
+  expect log(tab) == [8] and score(tab)[0] == "0"
+  expect (notch_angles(tab), pin_angles(tab)) == expected
 }
 
 test "the keys do the same, and a held arrow keeps turning" {
