@@ -42,7 +42,7 @@ Decided here:
 - At 1280 by 800, the safe, its forecast and six lines of a plan are in sight together, and a longer plan scrolls. On an upright phone nothing scrolls sideways, and on one that's on its side the whole safe fits, with the forecast beside it.
 - On an upright phone, which is an upright window under 544 pixels wide, the plan goes below the forecast. While Planning is on there, the safe takes at most half the window's height, and stays at the top as the rest scrolls under it, so that picks and runs can both be watched.
 - A safe's name or number always gives the same safe, in every release, since links and saved bests go by it.
-- An address that names no safe shows the first one that hasn't been opened. After a move by the page's own links and buttons, Back leads to the safe before, locked again, whatever its address was.
+- An address that names no safe shows the first one that hasn't been opened. After a move by the page's own links and buttons, Back leads to the safe before, whatever its address was. It's locked again, unless it's the one that's on the bench.
 
 A slip:
 
@@ -73,6 +73,10 @@ The plan:
 - The address only names the safe once the page's own links or buttons have been used, so a bookmark of the bare address moves on with the player. Win there, paste in another link and go Back, and a page that's loaded afresh shows the next safe. Any new link in the page has to call `game.mark_place()`.
 - A double click that's slower than a quarter of a second is two presses. On the forecast, it stops a long turn partway, makes a turn of one click twice, or puts two lines in the plan.
 - The page can't tell a glide from any other scroll. So a tap on the forecast that's meant, but comes within a quarter of a second of one, picks nothing and has to be made again. A mouse never has to wait.
+- A pinch on the forecast picks a turn, and doesn't zoom.
+- A quick swipe across the dial can spin it.
+- Going to the safe that's already on the bench doesn't reset it, even by Back.
+- A light high-contrast theme is hard to read.
 - The workshop's bests are saved, but never shown. An order is drawn at random, so it may be a safe that's been opened, or the one on the bench.
 - If any saved best can't be read, the page starts with none, and keeps the old text under `progress.unread`. The page never writes such a best itself.
 
@@ -112,6 +116,8 @@ By examples and random inputs:
 - **The plan.** Its readings are compared with a plain model on random trains, and runs are stopped at every click. Page tests write, change, run and revise plans by mouse, finger and keyboard, and use every control in the middle of a run. They measure what's in sight at 1280 by 800, and on phones either way up, and that an upright phone's pinned safe hides neither the focus nor the stars.
 - **Everything on the screen.** Page tests read back the wheels, pins, belts, chart and score, and play through the cabinet. They measure the picture to see that the bar's fingers rest on the rims until the last click and then fall into the notches, that notches and pins are seen at their angles, that the door swings clear, and that the safe holds still as it opens in windows of six sizes.
 - **Input:** drags, touches, second fingers, lost presses, double clicks, every button and key in the middle of a long turn, and quick presses on each control that then goes.
+- **Holding still.** A finger or a mouse that goes to fixed places drags the dial, taps Undo twice and opens the safe on a scrolled page. In eight windows, with and without a plan, random turns, Undos and hints must leave the safe and the controls just where they were.
+- **Glides.** A test's finger can't flick, so the tests scroll in small steps and then touch. Real flicks were only tried by hand, with emulated touch, and so was a scroll bar that comes or goes.
 - **Addresses and saving:** Back and Forward, reloads, two tabs, what a hint costs, and saves that are old, damaged or refused.
 - **Sound:** the choice of notes, that none is queued while it's off, and that the page lets go of its audio when it's turned off, here or in another tab.
 
