@@ -1,5 +1,6 @@
 import test_tabs { BoundingBox, BrowserTab, css, open_blank_tab, open_tab, wait }
 import ./browsing { is_bar_down, logged_turns, play }
+import ./hand { open_with, spot_in }
 
 with test_tabs
 
@@ -18,16 +19,16 @@ fn double_click(tab: BrowserTab, target: Str) {
 }
 
 test "the tap that opens a safe doesn't go on to press Next safe" {
-  tab = open_blank_tab()
-  tab.add_touch_screen()
-  tab.resize(390, 844)
-  tab.visit("/?safe=queens_vault")
+  hand = open_with(:finger, "queens_vault")
+  tab = hand.tab
   play(tab, all_but_the_last_click)
-  plot = tab.bounding_box(css(".plot"))
-  tab.finger_down(css(".plot"), plot.width * (0.5 + 1.0 / 62.0), plot.height * 0.65)
-  tab.finger_up()
+  hand.scroll_to(175.0)
+  spot = spot_in(tab.bounding_box(css(".plot")), across: 0.5 + 1.0 / 62.0, down: 0.65)
+  hand.tap(spot)
   wait(2s)
   expect tab.texts(css("h2")) == ["The Queen’s Vault"] and is_bar_down(tab)
+  finger = BoundingBox { x: spot.x, y: spot.y, width: 1.0, height: 1.0 }
+  expect tab.bounding_box("Next safe").overlaps(finger)
 }
 
 test "a double click on Play again makes no turn" {
