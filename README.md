@@ -37,7 +37,7 @@ Decided here:
 - **A drag makes just the clicks that the hand made.** It goes round the dial as it stood when the hand landed, even if the page is then scrolled.
 - **Turning the dial, undoing and opening the safe never move the safe, or the control that's in use,** wherever the page is scrolled. If something goes from a scrolled page, it leaves blank room at the foot, until that's scrolled out of sight.
 - **Undo never adds a turn to the log, or changes a line of the plan.**
-- The page holds still while a safe opens. If the stars are then out of sight, it scrolls to them. On a phone, where the plan is below their panel, that only takes more room than the forecast had once the safe has opened.
+- The page holds still while a safe opens, which takes a second and a half. If the stars are then out of sight, it scrolls to them. On a phone, the empty plan then moves down too, if the stars need more room than the forecast had.
 - A crossed belt is drawn heavier than an open one, and every belt runs in front of the bar's fingers.
 - At 1280 by 800, the safe, its forecast and six lines of a plan are in sight together, and a longer plan scrolls. On an upright phone nothing scrolls sideways, and on one that's on its side the whole safe fits, with the forecast beside it.
 - On an upright phone, which is an upright window under 544 pixels wide, the plan goes below the forecast. While Planning is on there, the safe takes at most half the window's height, and stays at the top as the rest scrolls under it, so that picks and runs can both be watched.
