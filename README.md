@@ -17,68 +17,73 @@ It's written in Stet, whose pages are experimental. It has only been tried in Ch
     stet release        # writes the site to site/dist
 
 ## The rules
-From SPEC.md:
+### What must always hold
+The first three come from SPEC.md.
 
 1. Positions and slack are whole numbers of clicks, and a wheel moves only when a pin pushes it.
 2. One long turn gives exactly the same result as its clicks made singly.
 3. The bar drops only when every notch is aligned.
+4. No safe can be opened in fewer changes than its par.
+5. Once a slip is forgiven, every wheel and pin is just where it was before the slip.
+6. Undo only rewinds, and never adds a turn to the log. Like turning by hand and Start over, it leaves the plan's lines as written.
+7. What the plan says is what happens. Running it, in one go or with stops, gives the wheels, the count of changes and the opening click that it showed.
+8. Writing or editing a plan never moves a wheel or a pin, drops the bar, sounds a note or earns a star. It's free, and isn't a hint.
+9. A drag makes just the clicks that the hand made. It goes round the dial as it stood when the hand landed, even if the page is then scrolled.
+10. A touch that only stops the page gliding turns nothing and writes nothing.
+11. Turning the dial, undoing and the second and a half that a safe takes to open never move the safe, or the control that's in use, wherever the page is scrolled.
+12. A safe's name or number gives the same safe in every release, since links and saved bests go by it.
 
-Decided here:
+### Turns and stars
+- Wheels have 8, 12 or 16 clicks to a lap. One click of a driver is one click of its pin.
+- The bar drops on the very click that aligns the last notch, even in the middle of a long turn, and then holds the dial.
+- The first turn isn't a change of direction, and nor is carrying on after a pause.
+- Par is the fewest changes that open the safe. Opening it earns one star, coming within two changes of par earns two, and par without a hint earns three.
+- A hint gives the next turn of a best solution for the real safe. Starting over forgets it, so hints can be read and then copied for three stars.
 
-- The bar drops on the very click that aligns the last notch, even in the middle of a long turn, and then holds the dial. Otherwise a long turn could pass an opening that single clicks would stop at.
-- The first turn isn't a change of direction, and nor is carrying on after a pause. Undo rewinds the attempt, and isn't a turn.
-- Wheels have 8, 12 or 16 clicks to a lap. One click of a driver is always one click of its pin.
-- Par is the fewest changes that open the safe. Opening it earns one star, coming within two changes of par earns two, and par without a hint earns three. Starting over forgets the hint, so hints can be read and then copied for three stars.
-- The browser saves the best result for each safe, and whether the sound is on. It doesn't save an attempt that's under way: a reload, Back or another safe loses it, and so does R or Start over, which can't be undone.
-- Any other control stops a long turn where it is. A press on the forecast only stops it, and makes no new turn. A double click there counts as one press, if its second comes at the same spot within a quarter of a second.
-- **A touch that only stops the page gliding turns nothing and writes nothing.** A finger or a pen that lands on the forecast within a quarter of a second of the page scrolling is taken to be one.
-- The first finger on the dial holds it, and the last one on the forecast aims it. A press that the browser takes away makes no further turn.
-- If a press makes its control go or disables it, as opening a safe or closing a dialog does, the rest of that tap or double click does nothing to what takes its place.
-- **A drag makes just the clicks that the hand made.** It goes round the dial as it stood when the hand landed, even if the page is then scrolled.
-- **Turning the dial, undoing and opening the safe never move the safe, or the control that's in use,** wherever the page is scrolled. If something goes from a scrolled page, it leaves blank room at the foot, until that's scrolled out of sight.
-- **Undo never adds a turn to the log, or changes a line of the plan.**
-- The page holds still while a safe opens, which takes a second and a half. If the stars are then out of sight, it scrolls to them. On a phone, the empty plan then moves down too, if the stars need more room than the forecast had.
-- A crossed belt is drawn heavier than an open one, and every belt runs in front of the bar's fingers.
-- At 1280 by 800, the safe, its forecast and six lines of a plan are in sight together, and a longer plan scrolls. On an upright phone nothing scrolls sideways, and on one that's on its side the whole safe fits, with the forecast beside it.
-- On an upright phone, which is an upright window under 544 pixels wide, the plan goes below the forecast. While Planning is on there, the safe takes at most half the window's height, and stays at the top as the rest scrolls under it, so that picks and runs can both be watched.
-- A safe's name or number always gives the same safe, in every release, since links and saved bests go by it.
-- An address that names no safe shows the first one that hasn't been opened. After a move by the page's own links and buttons, Back leads to the safe before, whatever its address was. It's locked again, unless it's the one that's on the bench.
+### Slips
+- A slip is a turn of exactly one click that goes back on the turn before it. It goes in the log and counts as a change, even if it opens the safe.
+- If the next click goes the earlier way again, both clicks are forgiven. They leave the log, the earlier turn carries on, and the count goes back to what it was. Neither Undo nor Revise brings them back.
+- Slips go by the log as it stands, however long the pause and however the clicks were made, so a turn that Undo cuts down to one click is a slip too. Any number can be forgiven.
+- A plan's readings allow for slips, and after one, a hint includes the click that would forgive it.
 
-A slip:
-
-- **A slip is a turn of exactly one click that goes back on the turn before it.** It goes in the log, and counts as a change. If the next click goes the earlier way again, both clicks are forgiven: they leave the log, the earlier turn carries on, and the count of changes goes back to what it was.
-- **Once it's forgiven, every wheel and pin is just where it was before the slip.**
-- **No safe can be opened in fewer changes than its par.**
-- It goes by the log as it stands, however long the pause, and however the clicks were made. So a turn that Undo cuts down to one click is a slip too. There's no limit to the number of slips.
-- A first turn of one click isn't a slip, and nor is a turn of two clicks or more. One click back that opens the safe still counts as a change.
-- Forgiven clicks are gone for good, so neither Undo nor Revise brings them back.
-- A plan's readings and a hint allow for it. After a slip, a hint's turn includes the click that would forgive it. A slip still takes away a hint that's showing, as any click against it does.
-
-The plan:
-
-- **What the plan says is what happens.** Running it, in one go or with stops, gives the wheels, the count of changes and the opening click that it showed.
-- **Writing or editing it** never moves a wheel or a pin, drops the bar, sounds a note or earns a star. It's free, and isn't a hint.
-- It has up to 20 lines, each a direction and 1 to 99 whole clicks. A bad number or a 21st line is refused with the reason, and changes nothing. Lines are never merged.
+### The plan
+- A plan has up to 20 lines, each a direction and 1 to 99 clicks. Lines are never merged. A bad number or a 21st line is refused with the reason, and changes nothing.
 - Clicks are typed as digits, with no sign, and keys in that field fire no shortcut. A line follows its field at each key. While the text is bad, the line is as it was before the typing began, and Enter or leaving the field refuses it.
-- It starts from the wheels as they stand. Each line reads which wheels would be set after it, and the changes so far, counting those already made, marked when over par. A line that opens the safe says on which click, and later ones are never reached.
-- Planning is off at first and after a reload, and otherwise stays as it's left. Switching it off keeps the lines.
-- While it's on, the forecast and the ghost notches look from the end of the selected line, or from the real wheels if there's none. A turn that's picked or typed goes in after that line, or else first, and is selected. From where the safe would be open, there's nothing to pick.
-- Editing a line doesn't select it. When the selected line is deleted or has been run, the one before it is selected, if there is one.
-- **Run plan** makes ordinary turns at a long turn's pace, and each click comes off the plan as it's made. Whatever stops a long turn stops the run, as do Stop, an edit, selecting a line and going into a field. The rest stays to be run.
-- **Revise** moves all the log's turns to the front of the plan, as if they'd been undone, so a hint still counts. If they wouldn't fit, it's refused with the reason, and changes nothing. An open safe can't be revised.
-- Turning by hand, Undo and Start over leave the lines as written. A hint is about the real safe, so the forecast only marks it while it looks from the real wheels.
-- Opening the safe, going to another or reloading empties the plan, and none can be written while the safe is open.
+- The plan starts from the wheels as they stand. Each line reads which wheels it would leave set, and the changes so far, which include those already made and are marked when over par. A line that opens the safe says on which click, and later ones are never reached.
+- While Planning is on, the forecast and the ghost notches look from the end of the selected line, or from the real wheels if there's none. The forecast only marks a hint while it looks from the real wheels. From where the safe would be open, there's nothing to pick.
+- A turn that's picked or typed goes in after the selected line, or else first, and is selected. Editing a line doesn't select it. When the selected line is deleted or has been run, the one before it is selected, if there is one.
+- Run plan makes ordinary turns at a long turn's pace. Each click comes off the plan as it's made, so if the run is stopped, the rest stays to be run.
+- Revise moves all the log's turns to the front of the plan, as if they'd been undone, so a hint still counts. If they wouldn't fit, it's refused with the reason, and changes nothing.
+- Opening the safe or going to another empties the plan, and an open safe can't be planned or revised.
+- Planning is off whenever the page loads, and only its switch changes that. Switching it off keeps the lines.
+
+### Presses
+- Any other control stops a long turn or a run where it is, and so does editing or selecting a line or going into a field. A press on the forecast only stops it, and picks nothing.
+- The first finger on the dial holds it, and the last one on the forecast aims it. A press that the browser takes away makes no further turn.
+- Two presses at the same spot within a quarter of a second are a double click. On the forecast, where a spot is a whole column, they count as one press. A slower pair counts as two, so it may stop its own long turn or write two lines.
+- If a press removes or disables its control, the rest of that tap or double click does nothing to whatever it lands on.
+- The page can't tell a glide from any other scroll. So a finger or a pen that lands on the forecast within a quarter of a second of a scroll picks nothing, even if it was meant to. A mouse never has to wait.
+
+### The layout
+- At 1280 by 800, the safe, its forecast and six lines of a plan are in sight together, and a longer plan scrolls.
+- An upright phone is an upright window under 544 pixels wide. Nothing scrolls sideways there, and the plan goes below the forecast. While Planning is on, the safe takes at most half the window's height, and stays at the top as the rest scrolls under it.
+- On a phone on its side, the whole safe fits, with the forecast beside it.
+- If something goes from a scrolled page, it leaves blank room at the foot, until that's scrolled out of sight.
+- Once a safe has opened, the page scrolls to the stars if they're out of sight. On a phone their panel may then grow, and push the empty plan down.
+- A crossed belt is drawn heavier than an open one, and every belt runs in front of the bar's fingers.
+
+### Addresses and saving
+- An address that names no safe shows the first one that hasn't been opened.
+- After a move by the page's own links and buttons, Back leads to the safe before, locked again, whatever its address was. Going to the safe that's already on the bench changes nothing, even by Back.
+- The browser saves the best result for each safe, and whether the sound is on. It doesn't save an attempt or a plan. A reload or another safe loses the attempt, and so does R or Start over, which can't be undone.
+- If any saved best can't be read, the page starts with none, and keeps the old text under `progress.unread`.
 
 ## Limits
-- The address only names the safe once the page's own links or buttons have been used, so a bookmark of the bare address moves on with the player. Win there, paste in another link and go Back, and a page that's loaded afresh shows the next safe. Any new link in the page has to call `game.mark_place()`.
-- A double click that's slower than a quarter of a second is two presses. On the forecast, it stops a long turn partway, makes a turn of one click twice, or puts two lines in the plan.
-- The page can't tell a glide from any other scroll. So a tap on the forecast that's meant, but comes within a quarter of a second of one, picks nothing and has to be made again. A mouse never has to wait.
+- A bookmark of the bare address moves on with the player. If you win there, paste in another link and go Back, a page that's loaded afresh shows the next safe.
 - A pinch on the forecast picks a turn, and doesn't zoom.
 - A quick swipe across the dial can spin it.
-- Going to the safe that's already on the bench doesn't reset it, even by Back.
 - A light high-contrast theme is hard to read.
 - The workshop's bests are saved, but never shown. An order is drawn at random, so it may be a safe that's been opened, or the one on the bench.
-- If any saved best can't be read, the page starts with none, and keeps the old text under `progress.unread`. The page never writes such a best itself.
 
 ## What's proved
 These hold for every train of wheels, unless a number overflows or a call never ends. They cover the game's rules, and not the page that uses them. That a press or a drag makes the clicks that were meant, and that the page shows the right answers, is only tested.
@@ -137,5 +142,7 @@ It's all in site/src.
 | layout, outlines, grip, words, music | Geometry, dragging, wording and notes, as plain functions |
 | game, keys, presses, scrolling, sound | The page's state |
 | app, case, clockwork, dial, bench, planner, notebook, victory, cabinet, treasures, help | The views, each with its own style sheet. The forecast is planner, and the plan is notebook |
+
+Any new link in the page has to call `game.mark_place()`.
 
 It uses Stet's look, icons, dialogs, toasts and shortcuts. It leaves out extra/undo, because the log of turns already is the history, and its claims cover undoing. It leaves out extra/gestures and extra/zoomable, because they pan and zoom, and a dial has to be turned. The plan is a plain list: extra/data_table sorts and filters, where a plan's order is its meaning, and extra/sortable moves rows, where lines are only put in and deleted.
