@@ -1,5 +1,5 @@
 import test_tabs { BoundingBox, BrowserTab, css, open_blank_tab, open_tab, role, wait }
-import ./browsing { is_bar_down, notch_angles, open_planning, play, score, write }
+import ./testing/browsing { is_bar_down, notch_angles, open_planning, play, score, write }
 import ./words
 import ./workshop
 

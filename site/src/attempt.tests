@@ -1,5 +1,5 @@
-import ./samples { Sketch, fork, opened_by, sketched }
 import ./showpieces { Showpiece }
+import ./testing/samples { Sketch, fork, opened_by, sketched }
 import ./train { Wheel }
 
 fn Attempt.log(self) -> List<Int> { @turns.map(turn => turn.clicks) }

@@ -1,5 +1,5 @@
 import test_tabs { css, open_tab }
-import ./browsing { log, logged_turns, notch_angles, pin_angles, score, turn }
+import ./testing/browsing { log, logged_turns, notch_angles, pin_angles, score, turn }
 
 with test_tabs
 

@@ -1,6 +1,6 @@
 import test_tabs { css, open_tab, role }
-import ./browsing { logged_turns, play }
 import ./solver
+import ./testing/browsing { logged_turns, play }
 
 with test_tabs
 

@@ -1,6 +1,6 @@
-import ./samples { fork }
 import ./showpieces { Showpiece }
 import ./solver
+import ./testing/samples { fork }
 import ./workshop { Serial }
 
 test "the rows go from the most slack to the least" {

@@ -1,6 +1,6 @@
 import test_tabs { BoundingBox, BrowserTab, css, open_tab }
-import ./browsing { angle, is_bar_down, notch_angles, play, score, style, turn }
 import ./layout { Point }
+import ./testing/browsing { angle, is_bar_down, notch_angles, play, score, style, turn }
 
 with test_tabs
 

@@ -1,5 +1,5 @@
 import test_tabs { BrowserTab, css, open_blank_tab, open_tab }
-import ./browsing { is_bar_down, notch_angles }
+import ./testing/browsing { is_bar_down, notch_angles }
 
 with test_tabs
 

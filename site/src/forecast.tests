@@ -1,4 +1,4 @@
-import ./samples { Sketch, fork, sketched }
+import ./testing/samples { Sketch, fork, sketched }
 
 test "slack adds up along a branch, and a crossed belt swaps a slot's ends" {
   expect outlooks(fork()) == [

@@ -1,7 +1,7 @@
 import test_tabs { css, open_tab }
-import ./browsing { play }
 import ./choice { Choice }
-import ./samples { fewest_changes_with_slips }
+import ./testing/browsing { play }
+import ./testing/par_models { fewest_changes_with_slips }
 
 test "following hints from anywhere opens the safe, in just the changes promised" (
   choice: Choice,

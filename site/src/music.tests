@@ -1,4 +1,4 @@
-import ./samples { fork, opened_by }
+import ./testing/samples { fork, opened_by }
 
 fn lengths(before: Train, clicks: Int) -> List<F64> {
   notes_for(before, before.turned(clicks)).map(note => note.seconds)

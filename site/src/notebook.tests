@@ -1,5 +1,5 @@
 import test_tabs { BrowserTab, css, open_blank_tab, open_tab }
-import ./browsing {
+import ./testing/browsing {
   is_bar_down, logged_turns, notch_angles, open_planning, plan_readings, planned_turns, play,
   refusals, selected_line, turn, write,
 }

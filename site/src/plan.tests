@@ -1,5 +1,5 @@
-import ./samples { written }
 import ./showpieces { Showpiece }
+import ./testing/samples { written }
 
 fn Plan.turns(self) -> List<Int> { @lines.map(line => line.turn()) }
 

@@ -1,6 +1,6 @@
 import test_tabs { BrowserTab, css, open_blank_tab, open_tab, wait }
-import ./browsing { is_bar_down, logged_turns, notch_angles, turn }
 import ./keys
+import ./testing/browsing { is_bar_down, logged_turns, notch_angles, turn }
 
 with test_tabs
 

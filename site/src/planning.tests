@@ -1,6 +1,6 @@
 // How the plan, the forecast and the real safe work together on the page.
 import test_tabs { BrowserTab, css, wait }
-import ./browsing {
+import ./testing/browsing {
   is_bar_down, log, logged_turns, notch_angles, open_planning, pick, pin_angles, plan_readings,
   planned_turns, play, point_at_column, refusals, score, selected_line, stars, write,
 }

@@ -1,6 +1,6 @@
 import test_tabs { BoundingBox, BrowserTab, css, open_blank_tab, open_tab, wait }
-import ./browsing { is_bar_down, logged_turns, play }
-import ./hand { open_with, spot_in }
+import ./testing/browsing { is_bar_down, logged_turns, play }
+import ./testing/hand { open_with, spot_in }
 
 with test_tabs
 

@@ -1,7 +1,7 @@
 import ./attempt { Direction }
 import ./plan { Clicks, Plan }
-import ./samples { Sketch, opened_by, sketched, written }
 import ./showpieces { Showpiece }
+import ./testing/samples { Sketch, opened_by, sketched, written }
 
 fn readings_of(attempt: Attempt, plan: Plan) -> List<Reading> {
   stages = rehearse(attempt, plan.lines)

@@ -1,8 +1,8 @@
 import random
 import test_tabs { css, wait }
-import ./browsing { log, planned_turns, play }
-import ./hand { Hand, Pointer, open_with, spot_in }
 import ./layout { Point }
+import ./testing/browsing { log, planned_turns, play }
+import ./testing/hand { Hand, Pointer, open_with, spot_in }
 
 with test_tabs
 

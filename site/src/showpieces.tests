@@ -1,8 +1,7 @@
-import ./samples {
-  changes_to_open, digest, expect_unjammable, expect_well_made, fewest_changes,
-  fewest_changes_with_slips,
-}
 import ./solver
+import ./testing/digests { digest }
+import ./testing/par_models { fewest_changes, fewest_changes_with_slips }
+import ./testing/safe_checks { changes_to_open, expect_unjammable, expect_well_made }
 
 const pars = [0, 1, 2, 2, 2, 3, 1, 2, 3, 3, 4, 5]
 

@@ -1,6 +1,6 @@
 // How a slip of one click is forgiven on the page.
 import test_tabs { BrowserTab, css, open_tab, wait }
-import ./browsing {
+import ./testing/browsing {
   is_bar_down, log, notch_angles, open_planning, pick, pin_angles, plan_readings, planned_turns,
   play, point_at_column, score, stars, turn, write,
 }

@@ -1,4 +1,5 @@
-import ./samples { Sketch, fewest_changes, opened_by, sketched }
+import ./testing/par_models { fewest_changes }
+import ./testing/samples { Sketch, opened_by, sketched }
 import ./train { Wheel }
 
 fn pair(near: Int, far: Int) -> Train {

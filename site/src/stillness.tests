@@ -1,8 +1,8 @@
 // Nothing moves from under the hand, wherever the page is scrolled.
 import random
-import test_tabs { BoundingBox, BrowserTab, css, wait }
-import ./browsing { is_bar_down, log, planned_turns, play, score, stars, write }
-import ./hand { Hand, Pointer, open_with, spot_in, spot_on_dial }
+import test_tabs { BrowserTab, css, wait }
+import ./testing/browsing { is_bar_down, log, planned_turns, play, score, stars, write }
+import ./testing/hand { Hand, Pointer, open_with, spot_in, spot_on_dial }
 
 with test_tabs
 

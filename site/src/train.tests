@@ -1,4 +1,4 @@
-import ./samples { Sketch, fork, sketched }
+import ./testing/samples { Sketch, fork, sketched }
 
 fn positions(train: Train) -> List<Int> { train.wheels.map(wheel => wheel.position) }
 fn pins(train: Train) -> List<Int> { train.wheels.map(wheel => wheel.pin) }

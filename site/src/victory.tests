@@ -1,7 +1,7 @@
 import test_tabs { BrowserTab, css, open_tab, wait }
-import ./browsing { is_bar_down, logged_turns, notch_angles, play, score, turn }
 import ./showpieces { Showpiece }
 import ./solver
+import ./testing/browsing { is_bar_down, logged_turns, notch_angles, play, score, turn }
 
 with test_tabs
 

@@ -1,7 +1,6 @@
-import ./samples {
-  blueprint, changes_to_open, digest, expect_unjammable, expect_well_made, fewest_changes,
-  fewest_changes_with_slips,
-}
+import ./testing/digests { blueprint, digest }
+import ./testing/par_models { fewest_changes, fewest_changes_with_slips }
+import ./testing/safe_checks { changes_to_open, expect_unjammable, expect_well_made }
 
 test "every serial number makes a sound safe, with as many wheels as its first digit" {
   set_time_limit(5m)

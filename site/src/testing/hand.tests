@@ -1,6 +1,6 @@
 // A hand that goes to fixed places in the window, and doesn't follow a control that moves.
 import test_tabs { BoundingBox, BrowserTab, css, open_blank_tab, wait }
-import ./layout { Point }
+import ../layout { Point }
 
 pub type Pointer = finger | mouse
 
