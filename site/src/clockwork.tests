@@ -1,6 +1,6 @@
 import test_tabs { BoundingBox, BrowserTab, css, open_tab }
-import ./layout { Point }
 import ./testing/browsing { angle, is_bar_down, notch_angles, play, score, style, turn }
+import ./testing/hand { spot_in }
 
 with test_tabs
 
@@ -87,10 +87,6 @@ fn hub(tab: BrowserTab, tint: Int) -> BoundingBox {
   tab.bounding_box(css(".wheel.tint-{tint} .hub"))
 }
 
-fn middle(box: BoundingBox) -> Point {
-  Point { x: box.x + box.width / 2.0, y: box.y + box.height / 2.0 }
-}
-
 fn expect_fingers_on_rims(tab: BrowserTab) {
   rims = tab.bounding_boxes(css(".sheen"))
   for index, finger in tab.bounding_boxes(css(".finger")) {
@@ -133,8 +129,8 @@ test "the bar is drawn up until the last click, and then with each finger deep i
 // The direction in which each wheel's part is seen from its hub, in degrees from 0 to 359.
 fn seen_bearings(tab: BrowserTab, part: Str) -> List<Int> {
   List.filled_by(tab.count(css(".wheel")), index => {
-    seen = middle(tab.bounding_box(css(".wheel.tint-{index + 1} {part}")))
-    middle(hub(tab, index + 1)).bearing(seen).round().to_int_clamped().floor_mod(360)
+    seen = spot_in(tab.bounding_box(css(".wheel.tint-{index + 1} {part}")))
+    spot_in(hub(tab, index + 1)).bearing(seen).round().to_int_clamped().floor_mod(360)
   })
 }
 

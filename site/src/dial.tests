@@ -1,19 +1,13 @@
-import test_tabs { BrowserTab, css, open_blank_tab, open_tab }
+import test_tabs { BrowserTab, css, open_tab }
 import ./testing/browsing { is_bar_down, notch_angles }
+import ./testing/hand { mouse_in, open_with, spot_on_dial }
 
 with test_tabs
 
-// The place on the handle that's this many degrees clockwise from its top.
-fn spot(tab: BrowserTab, degrees: F64) -> Point {
-  half = tab.bounding_box(css(".handle")).width / 2.0
-  Point { x: half, y: half }.toward(degrees, 0.8 * half)
-}
-
+// Moves the mouse to each of these places on the dial, in degrees clockwise from its top.
 fn sweep(tab: BrowserTab, bearings: [F64]) {
-  for degrees in bearings {
-    at = spot(tab, degrees)
-    tab.point_at(css(".handle"), at.x, at.y)
-  }
+  dial = tab.bounding_box(css(".handle"))
+  for degrees in bearings { mouse_in(tab).slide(spot_on_dial(dial, degrees)) }
 }
 
 test "the dial follows a drag, and only while it's held" {
@@ -36,16 +30,13 @@ test "a fast drag past the opening click still drops the bar there" {
 }
 
 test "a second finger is ignored, and a canceled touch lets go" {
-  tab = open_blank_tab()
-  tab.add_touch_screen()
-  tab.visit("/")
-  handle = css(".handle")
-  (top, further, side, bottom) =
-    (spot(tab, 0.0), spot(tab, 20.0), spot(tab, 90.0), spot(tab, 170.0))
-  tab.finger_down(handle, top.x, top.y)
-  tab.finger_down(handle, side.x, side.y, finger: 2)
-  tab.finger_move(handle, bottom.x, bottom.y, finger: 2)
-  tab.finger_move(handle, further.x, further.y)
+  first = open_with(:finger, "music_box", width: 1280, height: 800)
+  (second, tab) = (first.second_finger(), first.tab)
+  dial = tab.bounding_box(css(".handle"))
+  first.land(spot_on_dial(dial, 0.0))
+  second.land(spot_on_dial(dial, 90.0))
+  second.slide(spot_on_dial(dial, 170.0))
+  first.slide(spot_on_dial(dial, 20.0))
   expect notch_angles(tab) == [90, 120, 180] and tab.count(css(".held")) == 1
   tab.cancel_touch()
   expect tab.count(css(".held")) == 0

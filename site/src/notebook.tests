@@ -1,8 +1,5 @@
 import test_tabs { BrowserTab, css, open_blank_tab, open_tab }
-import ./testing/browsing {
-  is_bar_down, logged_turns, notch_angles, open_planning, plan_readings, planned_turns, play,
-  refusals, selected_line, turn, write,
-}
+import ./testing/browsing { is_bar_down, logged_turns, notch_angles, open_planning, plan_readings, planned_turns, play, refusals, selected_line, turn, write }
 
 with test_tabs
 

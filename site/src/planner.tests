@@ -1,32 +1,17 @@
-import test_tabs { BrowserTab, css, open_blank_tab, open_tab, wait }
+import test_tabs { BrowserTab, css, open_tab, wait }
 import ./keys
-import ./testing/browsing { is_bar_down, logged_turns, notch_angles, turn }
+import ./testing/browsing { is_bar_down, logged_turns, notch_angles, pick, point_at_turn, turn }
+import ./testing/hand { Hand, open_with, spot_on_forecast }
 
 with test_tabs
-
-// The first safe's chart runs to 19 clicks each way, with a column of margin.
-const columns = 40.0
-
-fn column_x(tab: BrowserTab, clicks: Int) -> F64 {
-  tab.bounding_box(css(".plot")).width * (0.5 + F64(clicks) / columns)
-}
-
-fn point_at_turn(tab: BrowserTab, clicks: Int) {
-  tab.point_at(css(".plot"), column_x(tab, clicks), 10.0)
-}
-
-fn pick_turn(tab: BrowserTab, clicks: Int) {
-  point_at_turn(tab, clicks)
-  tab.pointer_down()
-  tab.pointer_up()
-}
 
 fn percent(tab: BrowserTab, selector: Str, attribute: Str) -> F64 {
   text = tab.attribute(css(selector), attribute) else ""
   text.replace("%", "").to_float() else panic("it isn't a percentage")
 }
 
-fn turn_at(across: F64) -> Int { ((across / 100.0 - 0.5) * columns).round().to_int_clamped() }
+// The first safe's chart runs to 19 clicks each way, so with its margins it's 40 columns wide.
+fn turn_at(percentage: F64) -> Int { ((percentage / 100.0 - 0.5) * 40.0).round().to_int_clamped() }
 
 // The ends of a wheel's band, and then its dots.
 fn lane(tab: BrowserTab, number: Int) -> (Int, Int, List<Int>) {
@@ -57,6 +42,11 @@ test "the chart draws each wheel's band and dots, and follows the dial" {
       + "Turns that set it: 12 clicks counterclockwise and 19 clicks clockwise."
 }
 
+test "the chart of a safe with a lot of slack runs to 30 clicks each way" {
+  tab = open_tab("/?safe={each("sleeping_cat", "queens_vault")}")
+  expect tab.count(css(".ruler line")) == 61
+}
+
 test "pointing at a turn previews it, and moves nothing" {
   tab = open_tab("/")
   point_at_turn(tab, -5)
@@ -72,7 +62,7 @@ test "pointing at a turn previews it, and moves nothing" {
 
 test "a long turn ends just where its single clicks do" {
   tab = open_tab("/")
-  pick_turn(tab, -13)
+  pick(tab, -13)
   wait(2s)
   expect logged_turns(tab) == ["13 clicks counterclockwise"] and notch_angles(tab) == [30, 120, 240]
   tab.click("Start over")
@@ -82,23 +72,23 @@ test "a long turn ends just where its single clicks do" {
 
 test "a long turn stops when the bar drops" {
   tab = open_tab("/")
-  pick_turn(tab, 17)
+  pick(tab, 17)
   wait(2s)
   expect is_bar_down(tab) and logged_turns(tab) == ["10 clicks clockwise"]
 }
 
 test "a double click makes one turn" {
   tab = open_tab("/")
-  pick_turn(tab, 1)
+  pick(tab, 1)
   wait(150ms)
-  pick_turn(tab, 1)
+  pick(tab, 1)
   wait(2s)
   expect logged_turns(tab) == ["1 click clockwise"]
 }
 
 test "starting over in the middle of a long turn leaves none of it to come" {
   tab = open_tab("/")
-  pick_turn(tab, -18)
+  pick(tab, -18)
   wait(300ms)
   tab.click("Start over")
   wait(2s)
@@ -107,7 +97,7 @@ test "starting over in the middle of a long turn leaves none of it to come" {
 
 test "undoing a long turn while it plays takes back all of it" {
   tab = open_tab("/")
-  pick_turn(tab, -18)
+  pick(tab, -18)
   wait(300ms)
   tab.click("Undo turn")
   wait(2s)
@@ -116,7 +106,7 @@ test "undoing a long turn while it plays takes back all of it" {
 
 test "taking hold of the dial stops a long turn where it is" {
   tab = open_tab("/")
-  pick_turn(tab, -18)
+  pick(tab, -18)
   wait(300ms)
   tab.point_at(css(".handle"), 40.0, 40.0)
   tab.pointer_down()
@@ -144,7 +134,7 @@ const key_interruptions: List<(Str, Str)> = [
 
 fn five_clicks_into_a_turn() -> BrowserTab {
   tab = open_tab("/")
-  pick_turn(tab, -18)
+  pick(tab, -18)
   wait(300ms)
   expect logged_turns(tab) == ["5 clicks counterclockwise"]
   tab
@@ -177,33 +167,33 @@ test "every key stops a long turn where it is" {
 
 test "picking on the forecast stops a long turn, and makes no other until the next pick" {
   tab = five_clicks_into_a_turn()
-  pick_turn(tab, each(-18, 6))
+  pick(tab, each(-18, 6))
   expect log_at_rest(tab) == "5"
-  pick_turn(tab, 2)
+  pick(tab, 2)
   expect log_at_rest(tab) == "5 2"
 }
 
 test "a double click makes the whole of a long turn" {
   tab = open_tab("/")
-  pick_turn(tab, -18)
+  pick(tab, -18)
   wait(150ms)
-  pick_turn(tab, -18)
+  pick(tab, -18)
   expect log_at_rest(tab) == "18"
 }
 
 test "a quick pick somewhere else isn't a double click" {
   tab = open_tab("/")
-  pick_turn(tab, -18)
+  pick(tab, -18)
   wait(150ms)
-  pick_turn(tab, 6)
+  pick(tab, 6)
   expect log_at_rest(tab) == "3"
 }
 
 test "a double click that stops a long turn doesn't start another" {
   tab = five_clicks_into_a_turn()
-  pick_turn(tab, 6)
+  pick(tab, 6)
   wait(150ms)
-  pick_turn(tab, 6)
+  pick(tab, 6)
   expect log_at_rest(tab) == "5"
 }
 
@@ -211,7 +201,7 @@ test "a press just after a long turn has ended doesn't start another" {
   tab = five_clicks_into_a_turn()
   wait(900ms)
   expect logged_turns(tab) == ["18 clicks counterclockwise"]
-  pick_turn(tab, 6)
+  pick(tab, 6)
   expect log_at_rest(tab) == "18"
 }
 
@@ -219,7 +209,7 @@ test "going Back in the middle of a long turn leaves none of it for the safe bef
   tab = open_tab("/?safe=orrery")
   tab.click("Cabinet")
   tab.click(css("a[href$=music_box]"))
-  pick_turn(tab, -18)
+  pick(tab, -18)
   wait(300ms)
   expect logged_turns(tab) == ["5 clicks counterclockwise"]
   tab.back()
@@ -228,7 +218,7 @@ test "going Back in the middle of a long turn leaves none of it for the safe bef
 
 test "what's left of a turn that opened the safe isn't made on the next attempt" {
   tab = open_tab("/")
-  pick_turn(tab, 19)
+  pick(tab, 19)
   wait(700ms)
   tab.click(each("Play again", "Next safe"))
   expect log_at_rest(tab) == "" and not is_bar_down(tab)
@@ -245,37 +235,45 @@ test "letting go outside the chart makes no turn" {
 }
 
 test "a finger slides to aim and lifts to turn, unless the touch is canceled" {
-  tab = open_blank_tab()
-  tab.add_touch_screen()
-  tab.visit("/")
-  tab.finger_down(css(".plot"), column_x(tab, 5), 10.0)
+  hand = open_with(:finger, "music_box", width: 1280, height: 800)
+  tab = hand.tab
+  hand.land(spot_on_forecast(tab, 5))
   tab.cancel_touch()
   expect tab.count(css(".ghost-notch")) == 0
-  tab.finger_down(css(".plot"), column_x(tab, 5), 10.0)
-  tab.finger_move(css(".plot"), column_x(tab, -9), 10.0)
-  tab.finger_up()
+  hand.land(spot_on_forecast(tab, 5))
+  hand.slide(spot_on_forecast(tab, -9))
+  hand.lift()
   wait(2s)
   expect logged_turns(tab) == ["9 clicks counterclockwise"]
 }
 
+// The first finger is on -15, and the second on +6.
+fn two_fingers_on_forecast(tab: BrowserTab) -> (Hand, Hand) {
+  first = Hand { tab, pointer: :finger }
+  second = first.second_finger()
+  first.land(spot_on_forecast(tab, -15))
+  second.land(spot_on_forecast(tab, 6))
+  (first, second)
+}
+
 test "a second finger makes the turn that it picked, and not the one under the first" {
   tab = open_tab("/")
-  tab.finger_down(css(".plot"), column_x(tab, -15), 10.0)
-  tab.finger_down(css(".plot"), column_x(tab, 6), 10.0, finger: 2)
-  tab.finger_move(css(".plot"), column_x(tab, -17), 10.0)
-  tab.finger_up(finger: 2)
-  tab.finger_up()
+  (first, second) = two_fingers_on_forecast(tab)
+  first.slide(spot_on_forecast(tab, -17))
+  second.lift()
+  first.lift()
   wait(2s)
   expect logged_turns(tab) == ["6 clicks clockwise"]
 }
 
 type Meddling = finger_slides | finger_slides_off | finger_lifts | mouse_passes
 
-fn meddle(tab: BrowserTab, meddling: Meddling) {
+fn meddle(hand: Hand, meddling: Meddling) {
+  tab = hand.tab
   match meddling {
-    :finger_slides => tab.finger_move(css(".plot"), column_x(tab, -4), 10.0)
-    :finger_slides_off => tab.finger_move(css(".plot"), -20.0, 10.0)
-    :finger_lifts => tab.finger_up()
+    :finger_slides => hand.slide(spot_on_forecast(tab, -4))
+    :finger_slides_off => hand.slide(spot_on_forecast(tab, -22))
+    :finger_lifts => hand.lift()
     :mouse_passes => {
       point_at_turn(tab, 13)
       tab.hover(css("h1"))
@@ -286,10 +284,9 @@ fn meddle(tab: BrowserTab, meddling: Meddling) {
 test "whatever other pointers do, the last one to press has its turn previewed and made" {
   set_time_limit(2m)
   tab = open_tab("/")
-  tab.finger_down(css(".plot"), column_x(tab, -15), 10.0)
-  tab.finger_down(css(".plot"), column_x(tab, 6), 10.0, finger: 2)
-  meddle(tab, Meddling.all[each(0..Meddling.all.size)])
+  (first, second) = two_fingers_on_forecast(tab)
+  meddle(first, Meddling.all[each(0..Meddling.all.size)])
   expect caption(tab) == "Turning 6 clicks clockwise leaves nothing set."
-  tab.finger_up(finger: 2)
+  second.lift()
   expect log_at_rest(tab) == "6"
 }

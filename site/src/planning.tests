@@ -2,7 +2,7 @@
 import test_tabs { BrowserTab, css, wait }
 import ./testing/browsing {
   is_bar_down, log, logged_turns, notch_angles, open_planning, pick, pin_angles, plan_readings,
-  planned_turns, play, point_at_column, refusals, score, selected_line, stars, write,
+  planned_turns, play, point_at_turn, refusals, score, selected_line, stars, write,
 }
 
 with test_tabs
@@ -59,7 +59,7 @@ test "the ghost notches show the selected line's end, or a turn that's aimed fro
   expect ghost_angles(tab) == [270, 0, 0]
   tab.click("Select line 1")
   expect ghost_angles(tab) == [90, 60, 0]
-  point_at_column(tab, -5)
+  point_at_turn(tab, -5)
   expect ghost_angles(tab) == [300, 30, 0]
   expect tab.texts(css(".caption"))
     == ["Turning 5 clicks counterclockwise leaves C set. It’s a change of direction."]

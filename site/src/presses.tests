@@ -1,6 +1,7 @@
-import test_tabs { BoundingBox, BrowserTab, css, open_blank_tab, open_tab, wait }
+import test_tabs { BoundingBox, BrowserTab, css, open_tab, wait }
+import ./layout { Point }
 import ./testing/browsing { is_bar_down, logged_turns, play }
-import ./testing/hand { open_with, spot_in }
+import ./testing/hand { Hand, Pointer, mouse_in, open_with, spot_in, spot_on_forecast }
 
 with test_tabs
 
@@ -9,12 +10,7 @@ const all_but_the_last_click = [-25, 13, -10, 8, -4, 1]
 
 fn double_click(tab: BrowserTab, target: Str) {
   tab.hover(target)
-  for _ in 0..2 {
-    tab.pointer_down()
-    tab.pointer_up()
-    wait(120ms)
-  }
-
+  mouse_in(tab).tap_quickly(spot_in(tab.bounding_box(target)), times: 2)
   wait(2s)
 }
 
@@ -23,7 +19,7 @@ test "the tap that opens a safe doesn't go on to press Next safe" {
   tab = hand.tab
   play(tab, all_but_the_last_click)
   hand.scroll_to(175.0)
-  spot = spot_in(tab.bounding_box(css(".plot")), across: 0.5 + 1.0 / 62.0, down: 0.65)
+  spot = spot_on_forecast(tab, 1, row: 4)
   hand.tap(spot)
   wait(2s)
   expect tab.texts(css("h2")) == ["The Queen’s Vault"] and is_bar_down(tab)
@@ -45,68 +41,27 @@ test "a double click in the cabinet makes no turn on the safe that it chose" {
   expect tab.texts(css("h2")) == ["The Sleeping Cat"] and logged_turns(tab).is_empty()
 }
 
-// Both windows are tall enough that nothing scrolls.
-type Device = desktop | phone
-
-fn sleeping_cat(device: Device) -> BrowserTab {
-  tab = open_blank_tab()
-  if device == :phone {
-    tab.add_touch_screen()
-    tab.resize(390, 1200)
-  }
-
-  tab.visit("/?safe=sleeping_cat")
-  tab
+// A phone or a desktop, with a window that's tall enough that nothing scrolls.
+fn sleeping_cat(pointer: Pointer) -> Hand {
+  (width, height) = if pointer == :finger { (390, 1200) } else { (1280, 800) }
+  open_with(pointer, "sleeping_cat", width: width, height: height)
 }
 
-// The middle of a part of the window, as a place in the topmost layer of the page.
-fn middle(tab: BrowserTab, box: BoundingBox) -> (Text, F64, F64) {
-  layer = css(if tab.count(css("dialog")) > 0 { "dialog" } else { "html" })
-  frame = tab.bounding_box(layer)
-  (layer, box.x + box.width / 2.0 - frame.x, box.y + box.height / 2.0 - frame.y)
-}
-
-fn point_at(tab: BrowserTab, box: BoundingBox) {
-  (layer, x, y) = middle(tab, box)
-  tab.point_at(layer, x, y)
-}
-
-// Presses whatever is there now.
-fn press(tab: BrowserTab, device: Device, box: BoundingBox) {
-  if device == :phone {
-    (layer, x, y) = middle(tab, box)
-    tab.finger_down(layer, x, y)
-    tab.finger_up()
-  } else {
-    point_at(tab, box)
-    tab.pointer_down()
-    tab.pointer_up()
-
-    // The mouse may now be over the forecast, and previewing a turn is fine.
-    point_at(tab, box)
-  }
-
-  wait(120ms)
-}
-
-fn expect_no_more_from_pressing(tab: BrowserTab, device: Device, box: BoundingBox) {
-  after_one = tab.screen()
-  for _ in 0..3 { press(tab, device, box) }
-  expect tab.screen() == after_one
+fn expect_no_more_from_tapping(hand: Hand, spot: Point) {
+  after_one = hand.tab.screen()
+  hand.tap_quickly(spot, times: 3)
+  expect hand.tab.screen() == after_one
 }
 
 test "wherever the forecast is pressed to open a safe, and however often, that's all that happens" {
   set_time_limit(2m)
-  device = each(Device.desktop, :phone)
-  tab = sleeping_cat(device)
+  hand = sleeping_cat(each(Pointer.mouse, :finger))
+  tab = hand.tab
   play(tab, [7, -6, 2])
-
-  // The chart is 62 columns wide, so this is the turn of one click clockwise.
-  lane = tab.bounding_boxes(css(".lane"))[each(0..5)]
-  column = BoundingBox { ..lane, x: lane.x + lane.width / 62.0 }
-  press(tab, device, column)
+  spot = spot_on_forecast(tab, 1, row: each(0..5))
+  hand.tap_quickly(spot)
   expect tab.texts(css("h2")) == ["The Sleeping Cat"] and is_bar_down(tab)
-  expect_no_more_from_pressing(tab, device, column)
+  expect_no_more_from_tapping(hand, spot)
 }
 
 table Panel | controls: Str                   | count: Int {
@@ -115,8 +70,9 @@ table Panel | controls: Str                   | count: Int {
   help      | "dialog.help :is(a, button)"    | 1
 }
 
-fn expect_one_press_to_count(device: Device, panel: Panel, index: Int) {
-  tab = sleeping_cat(device)
+fn expect_one_press_to_count(pointer: Pointer, panel: Panel, index: Int) {
+  hand = sleeping_cat(pointer)
+  tab = hand.tab
   match panel {
     :victory => play(tab, [7, -6, 3])
     :cabinet => tab.click("Cabinet")
@@ -125,29 +81,29 @@ fn expect_one_press_to_count(device: Device, panel: Panel, index: Int) {
 
   controls = tab.bounding_boxes(css(panel.controls))
   expect controls.size == panel.count
-  press(tab, device, controls[index])
+  spot = spot_in(controls[index])
+  hand.tap_quickly(spot)
   expect tab.count(css(panel.controls)) == 0
-  expect_no_more_from_pressing(tab, device, controls[index])
+  expect_no_more_from_tapping(hand, spot)
 }
 
 test "quick clicks on any control that then goes do just what the first one did" {
   set_time_limit(5m)
   panel = Panel.all[each(0..Panel.all.size)]
-  expect_one_press_to_count(:desktop, panel, each(0..panel.count))
+  expect_one_press_to_count(:mouse, panel, each(0..panel.count))
 }
 
 test "quick taps on any control that then goes do just what the first one did" {
   set_time_limit(5m)
   panel = Panel.all[each(0..Panel.all.size)]
-  expect_one_press_to_count(:phone, panel, each(0..panel.count))
+  expect_one_press_to_count(:finger, panel, each(0..panel.count))
 }
 
 test "every quick press counts on a button that stays" {
-  device = each(Device.desktop, :phone)
-  tab = sleeping_cat(device)
+  hand = sleeping_cat(each(Pointer.mouse, :finger))
+  tab = hand.tab
   for (button, presses) in [("One click counterclockwise", 5), ("Undo click", 2), ("Sound", 2)] {
-    box = tab.bounding_box(button)
-    for _ in 0..presses { press(tab, device, box) }
+    hand.tap_quickly(spot_in(tab.bounding_box(button)), times: presses)
   }
 
   expect logged_turns(tab) == ["3 clicks counterclockwise"]
@@ -155,13 +111,13 @@ test "every quick press counts on a button that stays" {
 }
 
 test "what took a control's place can be pressed after a pause" {
-  device = each(Device.desktop, :phone)
-  tab = sleeping_cat(device)
+  hand = sleeping_cat(each(Pointer.mouse, :finger))
+  tab = hand.tab
   play(tab, [7, -6, 3])
-  again = tab.bounding_box("Play again")
-  press(tab, device, again)
+  again = spot_in(tab.bounding_box("Play again"))
+  hand.tap_quickly(again)
   wait(200ms)
-  press(tab, device, again)
+  hand.tap_quickly(again)
   expect logged_turns(tab).size == 1
 }
 

@@ -1,8 +1,7 @@
 import random
 import test_tabs { css, wait }
-import ./layout { Point }
 import ./testing/browsing { log, planned_turns, play }
-import ./testing/hand { Hand, Pointer, open_with, spot_in }
+import ./testing/hand { Hand, Pointer, open_with, spot_in, spot_on_forecast }
 
 with test_tabs
 
@@ -20,11 +19,6 @@ fn glide(hand: Hand, pixels: F64) {
   }
 }
 
-// The chart is 62 columns wide, and its top row has no dot near +10.
-fn column(hand: Hand, clicks: Int) -> Point {
-  spot_in(hand.tab.bounding_box(css(".plot")), across: 0.5 + F64(clicks) / 62.0, down: 0.05)
-}
-
 // The log and the plan, once any long turn has ended.
 fn turns_at_rest(hand: Hand) -> (List<Int>, List<Int>) {
   wait(2s)
@@ -36,11 +30,11 @@ test "a touch on the forecast that stops a glide picks nothing, and one half a s
   is_planning = each(false, true)
   hand = vault(:finger, is_planning)
   glide(hand, 80.0)
-  hand.tap(column(hand, 10))
+  hand.tap(spot_on_forecast(hand.tab, 10))
   expect turns_at_rest(hand) == ([], [])
   glide(hand, 80.0)
   wait(500ms)
-  hand.tap(column(hand, 10))
+  hand.tap(spot_on_forecast(hand.tab, 10))
   expect turns_at_rest(hand) == if is_planning { ([], [10]) } else { ([10], []) }
 }
 
@@ -72,16 +66,16 @@ test "however a touch stops a glide, on the forecast or the dial, it changes not
 test "a mouse can't stop a glide, so it picks straight after a scroll" {
   hand = vault(:mouse, false)
   glide(hand, 80.0)
-  hand.tap(column(hand, 10))
+  hand.tap(spot_on_forecast(hand.tab, 10))
   expect turns_at_rest(hand) == ([10], [])
 }
 
 test "a touch that stops a glide still stops a long turn" {
   hand = vault(:finger, false)
-  hand.tap(column(hand, -28))
+  hand.tap(spot_on_forecast(hand.tab, -28))
   glide(hand, 80.0)
   wait(150ms)
-  hand.tap(column(hand, 10))
+  hand.tap(spot_on_forecast(hand.tab, 10))
   expect turns_at_rest(hand) == ([-5], [])
 }
 

@@ -2,7 +2,7 @@
 import test_tabs { BrowserTab, css, open_tab, wait }
 import ./testing/browsing {
   is_bar_down, log, notch_angles, open_planning, pick, pin_angles, plan_readings, planned_turns,
-  play, point_at_column, score, stars, turn, write,
+  play, point_at_turn, score, stars, turn, write,
 }
 
 with test_tabs
@@ -84,7 +84,7 @@ test "one click back that opens the safe still counts, and can't be forgiven" {
 test "a turn that's picked after a slip forgives it, and isn't called a change" {
   tab = open_tab("/?safe=tea_caddy")
   play(tab, [3, -1])
-  point_at_column(tab, 3)
+  point_at_turn(tab, 3)
   expect tab.texts(css(".caption")) == ["Turning 3 clicks clockwise leaves B set."]
   pick(tab, 3)
   wait(1s)

@@ -1,5 +1,6 @@
 // Steps and readings that the page tests share.
 import test_tabs { BrowserTab, css, open_tab }
+import ./hand { mouse_in, spot_on_forecast }
 
 pub fn turn(tab: BrowserTab, clicks: Int) {
   button = if clicks > 0 { "One click clockwise" } else { "One click counterclockwise" }
@@ -71,19 +72,14 @@ pub fn write(tab: BrowserTab, turns: [Int]) {
   }
 }
 
-// Points at a turn on the forecast, whose width is read from the ticks on its ruler.
-pub fn point_at_column(tab: BrowserTab, clicks: Int) {
-  columns = F64(tab.count(css(".ruler line")) + 1)
+// Brings the forecast into sight, and points the mouse at a turn in its top row.
+pub fn point_at_turn(tab: BrowserTab, clicks: Int) {
   tab.hover(css(".plot"))
-  tab.point_at(
-    css(".plot"),
-    tab.bounding_box(css(".plot")).width * (0.5 + F64(clicks) / columns),
-    10.0,
-  )
+  mouse_in(tab).slide(spot_on_forecast(tab, clicks))
 }
 
 pub fn pick(tab: BrowserTab, clicks: Int) {
-  point_at_column(tab, clicks)
+  point_at_turn(tab, clicks)
   tab.pointer_down()
   tab.pointer_up()
 }
