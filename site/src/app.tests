@@ -1,5 +1,6 @@
 import test_tabs { BoundingBox, BrowserTab, css, open_blank_tab, open_tab, role, wait }
-import ./testing/browsing { is_bar_down, notch_angles, open_planning, play, score, write }
+import ./testing/screen { is_bar_down, notch_angles, score }
+import ./testing/steps { open_planning, play, write }
 import ./words
 import ./workshop
 

@@ -1,5 +1,6 @@
 import test_tabs { css, open_tab }
-import ./testing/browsing { log, logged_turns, notch_angles, pin_angles, score, turn }
+import ./testing/screen { log, notch_angles, pin_angles, score }
+import ./testing/steps { turn }
 
 with test_tabs
 
@@ -11,9 +12,7 @@ test "the score counts changes of direction, and not clicks or turns" {
   turn(tab, -7)
   turn(tab, 1)
   expect score(tab) == ["2", "0", "1 of 3"] and tab.count(css(".over-par")) == 1
-  expect tab.texts(css(".turn-log li")) == ["4", "7", "1"]
-  expect logged_turns(tab)
-    == ["4 clicks clockwise", "7 clicks counterclockwise", "1 click clockwise"]
+  expect log(tab) == [4, -7, 1]
 }
 
 test "a click, a turn or the whole attempt can be taken back" {
@@ -21,12 +20,12 @@ test "a click, a turn or the whole attempt can be taken back" {
   expect ["Undo click", "Undo turn", "Start over"].all(tool => tab.is_disabled(tool))
   turn(tab, 6)
   tab.click("Undo click")
-  expect logged_turns(tab) == ["5 clicks clockwise"] and notch_angles(tab) == [210, 210, 210]
+  expect log(tab) == [5] and notch_angles(tab) == [210, 210, 210]
   turn(tab, -5)
   tab.click("Undo turn")
   expect score(tab)[0] == "0" and notch_angles(tab) == [210, 210, 210]
   tab.click("Start over")
-  expect logged_turns(tab).is_empty() and notch_angles(tab) == [60, 120, 180]
+  expect log(tab).is_empty() and notch_angles(tab) == [60, 120, 180]
 }
 
 test "Undo click rewinds the Orrery, and doesn't turn its dial back" {
@@ -48,9 +47,9 @@ test "the keys do the same, and a held arrow keeps turning" {
   tab.press("backspace")
   tab.press("left")
   tab.press("left")
-  expect logged_turns(tab) == ["3 clicks clockwise", "2 clicks counterclockwise"]
+  expect log(tab) == [3, -2]
   tab.press("z")
-  expect logged_turns(tab) == ["3 clicks clockwise"]
+  expect log(tab) == [3]
   tab.press("r")
-  expect logged_turns(tab).is_empty()
+  expect log(tab).is_empty()
 }

@@ -1,6 +1,7 @@
 import test_tabs { css, open_tab, role }
 import ./solver
-import ./testing/browsing { logged_turns, play }
+import ./testing/screen { log }
+import ./testing/steps { play }
 
 with test_tabs
 
@@ -36,7 +37,7 @@ test "choosing a safe closes the cabinet and starts afresh" {
   expect tab.count(role(:dialog)) == 1
   tab.click(css("a[href$=orrery]"))
   expect tab.count(role(:dialog)) == 0 and tab.texts(css("h2")) == ["The Orrery"]
-  expect logged_turns(tab).is_empty()
+  expect log(tab).is_empty()
 }
 
 test "keys don't reach the dial while the cabinet is open, and closing it keeps the attempt" {
@@ -45,7 +46,7 @@ test "keys don't reach the dial while the cabinet is open, and closing it keeps 
   tab.click("Cabinet")
   play(tab, [-1])
   tab.press("escape")
-  expect logged_turns(tab) == ["3 clicks clockwise"]
+  expect log(tab) == [3]
 }
 
 test "the workshop makes a safe to order, and its address brings it back" {
@@ -80,7 +81,7 @@ test "nothing is saved of an attempt that's still under way" {
   tab = open_tab("/")
   play(tab, [9])
   tab.reload()
-  expect tab.stored(:local, "progress") is none and logged_turns(tab).is_empty()
+  expect tab.stored(:local, "progress") is none and log(tab).is_empty()
 }
 
 test "a safe still opens, and leads on, when the browser can't save" {

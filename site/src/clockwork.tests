@@ -1,6 +1,7 @@
 import test_tabs { BoundingBox, BrowserTab, css, open_tab }
-import ./testing/browsing { angle, is_bar_down, notch_angles, play, score, style, turn }
 import ./testing/hand { spot_in }
+import ./testing/screen { angle, is_bar_down, notch_angles, score, style }
+import ./testing/steps { play, turn }
 
 with test_tabs
 

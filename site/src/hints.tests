@@ -1,7 +1,8 @@
 import test_tabs { css, open_tab }
 import ./choice { Choice }
-import ./testing/browsing { play }
 import ./testing/par_models { fewest_changes_with_slips }
+import ./testing/screen { stars }
+import ./testing/steps { play }
 
 test "following hints from anywhere opens the safe, in just the changes promised" (
   choice: Choice,
@@ -48,13 +49,13 @@ test "a hint counts down as it's followed, and costs the third star" with test_t
   play(tab, [3])
   expect tab.count(css(".hint")) == 0 and tab.count(css(".hinted")) == 0
   play(tab, [-2])
-  expect tab.count(css(".victory .earned")) == 2
+  expect stars(tab) == 2
   expect tab.is_visible(
     "1 change of direction, which is par. Do it without a hint for the third star."
   )
   tab.click("Play again")
   play(tab, [23, -2])
-  expect tab.count(css(".victory .earned")) == 3
+  expect stars(tab) == 3
 }
 
 test "a hint says when par is out of reach, and goes when it's out of date" with test_tabs {
@@ -78,7 +79,7 @@ test "asking for a hint once the safe is open takes nothing away" with test_tabs
   tab = open_tab("/")
   play(tab, [10])
   tab.press("h")
-  expect tab.count(css(".victory .earned")) == 3
+  expect stars(tab) == 3
 }
 
 test "undoing doesn't win back the third star, and only two are saved" with test_tabs {
@@ -87,7 +88,7 @@ test "undoing doesn't win back the third star, and only two are saved" with test
   tab.click("Hint")
   tab.click(each("Undo click", "Undo turn"))
   play(tab, [10])
-  expect tab.count(css(".victory .earned")) == 2
+  expect stars(tab) == 2
   tab.click("Cabinet")
   expect tab.texts(css(".total")) == ["2 of 36 stars"]
 }
@@ -98,7 +99,7 @@ test "starting over forgets a hint, even before the first turn" with test_tabs {
   tab.click("Start over")
   expect tab.count(css(".hint")) == 0
   play(tab, [10])
-  expect tab.count(css(".victory .earned")) == 3
+  expect stars(tab) == 3
 }
 
 test "a hint for one safe costs nothing on the next" with test_tabs {
@@ -107,7 +108,7 @@ test "a hint for one safe costs nothing on the next" with test_tabs {
   play(tab, [10])
   tab.click("Next safe")
   play(tab, [5, -2])
-  expect tab.count(css(".victory .earned")) == 3
+  expect stars(tab) == 3
 }
 
 test "after a slip, a hint includes the click that forgives it, and par is in reach"

@@ -1,5 +1,8 @@
 import test_tabs { BrowserTab, css, open_blank_tab, open_tab }
-import ./testing/browsing { is_bar_down, logged_turns, notch_angles, open_planning, plan_readings, planned_turns, play, refusals, selected_line, turn, write }
+import ./testing/screen {
+  is_bar_down, log, notch_angles, plan_readings, planned_turns, refusals, selected_line, stars,
+}
+import ./testing/steps { open_planning, play, turn, write }
 
 with test_tabs
 
@@ -42,7 +45,7 @@ test "the Orrery's plan is written and changed by the keyboard alone, and the di
   press_keys(tab, "end left backspace 2 right backspace 3")
   expect planned_turns(tab) == [23, -2]
   expect plan_readings(tab) == ["B and C set, 0 changes", "opens on its 2nd click, 1 change"]
-  expect logged_turns(tab).is_empty() and notch_angles(tab) == start and not is_bar_down(tab)
+  expect log(tab).is_empty() and notch_angles(tab) == start and not is_bar_down(tab)
 
   reach(tab, "Select line 1", key: "shift+tab")
   tab.press("enter")
@@ -60,7 +63,7 @@ test "no key in a field is a shortcut" {
   write(tab, [11])
   tab.focus(each("Clicks of new line", "Clicks of line 1"))
   press_keys(tab, "left right right backspace z r h")
-  expect logged_turns(tab) == ["2 clicks clockwise"] and tab.count(css(".hint")) == 0
+  expect log(tab) == [2] and tab.count(css(".hint")) == 0
 }
 
 test "a finger puts a line anywhere, turns it round and deletes it" {
@@ -142,7 +145,7 @@ test "opening the safe by hand empties the plan, and none can be written until i
   turn(tab, 5)
   turn(tab, -2)
   expect planned_turns(tab).is_empty() and tab.is_disabled("Add first")
-  expect tab.count(css(".victory .earned")) == 3
+  expect stars(tab) == 3
   tab.click("Play again")
   expect planned_turns(tab).is_empty() and tab.is_enabled("Add first")
 }

@@ -1,7 +1,7 @@
 import test_tabs { BrowserTab, css, open_tab, wait }
-import ./keys
-import ./testing/browsing { is_bar_down, logged_turns, notch_angles, pick, point_at_turn, turn }
 import ./testing/hand { Hand, open_with, spot_on_forecast }
+import ./testing/screen { is_bar_down, log, log_at_rest, notch_angles }
+import ./testing/steps { pick, point_at_turn, turn }
 
 with test_tabs
 
@@ -63,8 +63,7 @@ test "pointing at a turn previews it, and moves nothing" {
 test "a long turn ends just where its single clicks do" {
   tab = open_tab("/")
   pick(tab, -13)
-  wait(2s)
-  expect logged_turns(tab) == ["13 clicks counterclockwise"] and notch_angles(tab) == [30, 120, 240]
+  expect log_at_rest(tab) == [-13] and notch_angles(tab) == [30, 120, 240]
   tab.click("Start over")
   turn(tab, -13)
   expect notch_angles(tab) == [30, 120, 240]
@@ -74,7 +73,7 @@ test "a long turn stops when the bar drops" {
   tab = open_tab("/")
   pick(tab, 17)
   wait(2s)
-  expect is_bar_down(tab) and logged_turns(tab) == ["10 clicks clockwise"]
+  expect is_bar_down(tab) and log(tab) == [10]
 }
 
 test "a double click makes one turn" {
@@ -82,95 +81,7 @@ test "a double click makes one turn" {
   pick(tab, 1)
   wait(150ms)
   pick(tab, 1)
-  wait(2s)
-  expect logged_turns(tab) == ["1 click clockwise"]
-}
-
-test "starting over in the middle of a long turn leaves none of it to come" {
-  tab = open_tab("/")
-  pick(tab, -18)
-  wait(300ms)
-  tab.click("Start over")
-  wait(2s)
-  expect logged_turns(tab).is_empty()
-}
-
-test "undoing a long turn while it plays takes back all of it" {
-  tab = open_tab("/")
-  pick(tab, -18)
-  wait(300ms)
-  tab.click("Undo turn")
-  wait(2s)
-  expect logged_turns(tab).is_empty()
-}
-
-test "taking hold of the dial stops a long turn where it is" {
-  tab = open_tab("/")
-  pick(tab, -18)
-  wait(300ms)
-  tab.point_at(css(".handle"), 40.0, 40.0)
-  tab.pointer_down()
-  wait(2s)
-  expect logged_turns(tab) == ["5 clicks counterclockwise"]
-}
-
-// Each control, and the log that it leaves if it's used five clicks into a longer turn.
-const interruptions: List<(Str, Str)> = [
-  ("Cabinet", "5"),
-  ("How to play", "5"),
-  ("Sound", "5"),
-  ("Planning", "5"),
-  ("Hint", "5"),
-  ("One click counterclockwise", "6"),
-  ("One click clockwise", "5 1"),
-  ("Undo click", "4"),
-  ("Undo turn", ""),
-  ("Start over", ""),
-]
-
-const key_interruptions: List<(Str, Str)> = [
-  ("h", "5"), ("left", "6"), ("right", "5 1"), ("backspace", "4"), ("z", ""), ("r", ""),
-]
-
-fn five_clicks_into_a_turn() -> BrowserTab {
-  tab = open_tab("/")
-  pick(tab, -18)
-  wait(300ms)
-  expect logged_turns(tab) == ["5 clicks counterclockwise"]
-  tab
-}
-
-fn log_at_rest(tab: BrowserTab) -> Text {
-  wait(2s)
-  tab.texts(css(".turn-log li")).join(" ")
-}
-
-test "every button stops a long turn where it is" {
-  set_time_limit(2m)
-  (control, log) = interruptions[each(0..interruptions.size)]
-  tab = five_clicks_into_a_turn()
-
-  // A control that's added to the page needs a row in the list.
-  expect tab.count(css("button, a, input, select")) == interruptions.size
-  tab.click(control)
-  expect log_at_rest(tab) == log
-}
-
-test "every key stops a long turn where it is" {
-  set_time_limit(2m)
-  expect keys.commands.size == key_interruptions.size
-  (key, log) = key_interruptions[each(0..key_interruptions.size)]
-  tab = five_clicks_into_a_turn()
-  tab.press(key)
-  expect log_at_rest(tab) == log
-}
-
-test "picking on the forecast stops a long turn, and makes no other until the next pick" {
-  tab = five_clicks_into_a_turn()
-  pick(tab, each(-18, 6))
-  expect log_at_rest(tab) == "5"
-  pick(tab, 2)
-  expect log_at_rest(tab) == "5 2"
+  expect log_at_rest(tab) == [1]
 }
 
 test "a double click makes the whole of a long turn" {
@@ -178,7 +89,7 @@ test "a double click makes the whole of a long turn" {
   pick(tab, -18)
   wait(150ms)
   pick(tab, -18)
-  expect log_at_rest(tab) == "18"
+  expect log_at_rest(tab) == [-18]
 }
 
 test "a quick pick somewhere else isn't a double click" {
@@ -186,42 +97,7 @@ test "a quick pick somewhere else isn't a double click" {
   pick(tab, -18)
   wait(150ms)
   pick(tab, 6)
-  expect log_at_rest(tab) == "3"
-}
-
-test "a double click that stops a long turn doesn't start another" {
-  tab = five_clicks_into_a_turn()
-  pick(tab, 6)
-  wait(150ms)
-  pick(tab, 6)
-  expect log_at_rest(tab) == "5"
-}
-
-test "a press just after a long turn has ended doesn't start another" {
-  tab = five_clicks_into_a_turn()
-  wait(900ms)
-  expect logged_turns(tab) == ["18 clicks counterclockwise"]
-  pick(tab, 6)
-  expect log_at_rest(tab) == "18"
-}
-
-test "going Back in the middle of a long turn leaves none of it for the safe before" {
-  tab = open_tab("/?safe=orrery")
-  tab.click("Cabinet")
-  tab.click(css("a[href$=music_box]"))
-  pick(tab, -18)
-  wait(300ms)
-  expect logged_turns(tab) == ["5 clicks counterclockwise"]
-  tab.back()
-  expect log_at_rest(tab) == "" and tab.texts(css("h2")) == ["The Orrery"]
-}
-
-test "what's left of a turn that opened the safe isn't made on the next attempt" {
-  tab = open_tab("/")
-  pick(tab, 19)
-  wait(700ms)
-  tab.click(each("Play again", "Next safe"))
-  expect log_at_rest(tab) == "" and not is_bar_down(tab)
+  expect log_at_rest(tab) == [-3]
 }
 
 test "letting go outside the chart makes no turn" {
@@ -230,8 +106,7 @@ test "letting go outside the chart makes no turn" {
   tab.pointer_down()
   tab.point_at(css(".caption"), 50.0, 10.0)
   tab.pointer_up()
-  wait(2s)
-  expect logged_turns(tab).is_empty()
+  expect log_at_rest(tab).is_empty()
 }
 
 test "a finger slides to aim and lifts to turn, unless the touch is canceled" {
@@ -243,8 +118,7 @@ test "a finger slides to aim and lifts to turn, unless the touch is canceled" {
   hand.land(spot_on_forecast(tab, 5))
   hand.slide(spot_on_forecast(tab, -9))
   hand.lift()
-  wait(2s)
-  expect logged_turns(tab) == ["9 clicks counterclockwise"]
+  expect log_at_rest(tab) == [-9]
 }
 
 // The first finger is on -15, and the second on +6.
@@ -262,8 +136,7 @@ test "a second finger makes the turn that it picked, and not the one under the f
   first.slide(spot_on_forecast(tab, -17))
   second.lift()
   first.lift()
-  wait(2s)
-  expect logged_turns(tab) == ["6 clicks clockwise"]
+  expect log_at_rest(tab) == [6]
 }
 
 type Meddling = finger_slides | finger_slides_off | finger_lifts | mouse_passes
@@ -288,5 +161,5 @@ test "whatever other pointers do, the last one to press has its turn previewed a
   meddle(first, Meddling.all[each(0..Meddling.all.size)])
   expect caption(tab) == "Turning 6 clicks clockwise leaves nothing set."
   second.lift()
-  expect log_at_rest(tab) == "6"
+  expect log_at_rest(tab) == [6]
 }

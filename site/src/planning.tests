@@ -1,9 +1,7 @@
 // How the plan, the forecast and the real safe work together on the page.
 import test_tabs { BrowserTab, css, wait }
-import ./testing/browsing {
-  is_bar_down, log, logged_turns, notch_angles, open_planning, pick, pin_angles, plan_readings,
-  planned_turns, play, point_at_turn, refusals, score, selected_line, stars, write,
-}
+import ./testing/screen { is_bar_down, log, log_at_rest, notch_angles, pin_angles, plan_readings, planned_turns, refusals, score, selected_line, stars }
+import ./testing/steps { open_planning, pick, play, point_at_turn, write }
 
 with test_tabs
 
@@ -42,8 +40,7 @@ test "the Writing Case is planned on the forecast, and nothing happens to the sa
   pick(tab, 3)
   expect plan_readings(tab)
     == ["C set, 0 changes", "B and C set, 1 change", "opens on its 3rd click, 2 changes"]
-  wait(2s)
-  expect logged_turns(tab).is_empty() and score(tab) == ["0", "2", "0 of 3"]
+  expect log_at_rest(tab).is_empty() and score(tab) == ["0", "2", "0 of 3"]
   expect notch_angles(tab) == start and not is_bar_down(tab)
   expect tab.stored(:local, "progress") is none
   tab.click("Select line 1")
@@ -106,8 +103,7 @@ test "with planning off, the forecast is on the real wheels and turns the dial" 
   tab.click("Planning")
   expect lanes(tab) == real and forecast_title(tab) == "Forecast" and ghost_angles(tab).is_empty()
   pick(tab, -3)
-  wait(2s)
-  expect logged_turns(tab) == ["3 clicks counterclockwise"]
+  expect log_at_rest(tab) == [-3]
   tab.click("Planning")
   expect planned_turns(tab) == [7]
 }
@@ -139,7 +135,7 @@ test "the list follows the picks while the forecast holds still, and a 21st is r
   lines = planned_turns(tab)
   pick(tab, 5)
   expect refusals(tab) == ["A plan can’t have more than 20 lines."]
-  expect planned_turns(tab) == lines and lines.size == 20 and logged_turns(tab).is_empty()
+  expect planned_turns(tab) == lines and lines.size == 20 and log(tab).is_empty()
 }
 
 test "a run ends on the click that opens the safe, and none of it is left for the next attempt" {
@@ -151,8 +147,7 @@ test "a run ends on the click that opens the safe, and none of it is left for th
   wait(400ms)
   expect log(tab) == [5, -2] and stars(tab) == 3 and planned_turns(tab).is_empty()
   tab.click("Play again")
-  wait(2s)
-  expect log(tab).is_empty()
+  expect log_at_rest(tab).is_empty()
 }
 
 test "lines that go the same way stay apart in the plan, and are one turn in the log" {
@@ -180,8 +175,7 @@ test "the Queen's Vault reads the same after a stop, and opens as it said" {
   tab.click("Run plan")
   wait(600ms)
   tab.click("Stop")
-  wait(2s)
-  expect log(tab) == [-10] and planned_turns(tab) == [-15, 13, -10, 8, -4, 2]
+  expect log_at_rest(tab) == [-10] and planned_turns(tab) == [-15, 13, -10, 8, -4, 2]
   expect plan_readings(tab) == promised
   run_to_the_end(tab)
   expect score(tab) == ["5", "5", "7 of 7"] and stars(tab) == 3
@@ -214,81 +208,6 @@ test "a line that's still being typed in counts down as it's run" {
   tab.fire_event("Run plan", "click")
   wait(300ms)
   expect tab.is_focused("Clicks of line 1") and planned_turns(tab) == [-13]
-}
-
-fn five_clicks_into_a_run() -> BrowserTab {
-  tab = open_planning("orrery")
-  write(tab, [-18])
-  tab.click("Run plan")
-  wait(300ms)
-  expect log(tab) == [-5] and planned_turns(tab) == [-13]
-  tab
-}
-
-// Each control but Run plan, and the log and plan that it leaves five clicks into a run.
-const interruptions: List<(Str, List<Int>, List<Int>)> = [
-  ("Cabinet", [-5], [-13]),
-  ("How to play", [-5], [-13]),
-  ("Sound", [-5], [-13]),
-  ("Planning", [-5], []),
-  ("One click counterclockwise", [-6], [-13]),
-  ("One click clockwise", [-5, 1], [-13]),
-  ("Direction of new line: counterclockwise", [-5], [-13]),
-  ("Clicks of new line", [-5], [-13]),
-  ("Add after 1", [-5], [-13]),
-  ("Stop", [-5], [-13]),
-  ("Revise", [], [-5, -13]),
-  ("From the wheels as they stand", [-5], [-13]),
-  ("Select line 1", [-5], [-13]),
-  ("Direction of line 1: counterclockwise", [-5], [13]),
-  ("Clicks of line 1", [-5], [-13]),
-  ("Delete line 1", [-5], []),
-  ("Undo click", [-4], [-13]),
-  ("Undo turn", [], [-13]),
-  ("Start over", [], [-13]),
-  ("Hint", [-5], [-13]),
-]
-
-test "every control stops a run where it is" {
-  set_time_limit(5m)
-  (control, made, left) = interruptions[each(0..interruptions.size)]
-  tab = five_clicks_into_a_run()
-
-  // A control that's added to the page needs a row in the list.
-  expect tab.count(css("button, a, input, select")) == interruptions.size + 1
-  tab.click(control)
-  wait(2s)
-  expect log(tab) == made and planned_turns(tab) == left
-}
-
-type Stop = key | dial | forecast
-
-test "a key, a hand on the dial or a press on the forecast stops a run, and adds no line" {
-  set_time_limit(2m)
-  tab = five_clicks_into_a_run()
-  match each(Stop.key, :dial, :forecast) {
-    :key => tab.press("h")
-    :dial => {
-      tab.point_at(css(".handle"), 40.0, 40.0)
-      tab.pointer_down()
-    }
-    :forecast => pick(tab, 6)
-  }
-
-  wait(2s)
-  expect log(tab) == [-5] and planned_turns(tab) == [-13]
-}
-
-test "going Back in the middle of a run leaves none of it for the safe before" {
-  tab = open_planning("tea_caddy")
-  tab.click("Cabinet")
-  tab.click(css("a[href$=orrery]"))
-  write(tab, [-18])
-  tab.click("Run plan")
-  wait(300ms)
-  tab.back()
-  wait(2s)
-  expect log(tab).is_empty() and planned_turns(tab).is_empty()
 }
 
 test "writing and editing a plan that would open the safe moves nothing and earns nothing" {

@@ -1,7 +1,8 @@
 import test_tabs { BoundingBox, BrowserTab, css, open_tab, wait }
 import ./layout { Point }
-import ./testing/browsing { is_bar_down, logged_turns, play }
 import ./testing/hand { Hand, Pointer, mouse_in, open_with, spot_in, spot_on_forecast }
+import ./testing/screen { is_bar_down, log }
+import ./testing/steps { play }
 
 with test_tabs
 
@@ -31,14 +32,14 @@ test "a double click on Play again makes no turn" {
   tab = open_tab("/?safe=queens_vault")
   play(tab, all_but_the_last_click + [1])
   double_click(tab, "Play again")
-  expect logged_turns(tab).is_empty()
+  expect log(tab).is_empty()
 }
 
 test "a double click in the cabinet makes no turn on the safe that it chose" {
   tab = open_tab("/")
   tab.click("Cabinet")
   double_click(tab, css("a[href$=sleeping_cat]"))
-  expect tab.texts(css("h2")) == ["The Sleeping Cat"] and logged_turns(tab).is_empty()
+  expect tab.texts(css("h2")) == ["The Sleeping Cat"] and log(tab).is_empty()
 }
 
 // A phone or a desktop, with a window that's tall enough that nothing scrolls.
@@ -106,7 +107,7 @@ test "every quick press counts on a button that stays" {
     hand.tap_quickly(spot_in(tab.bounding_box(button)), times: presses)
   }
 
-  expect logged_turns(tab) == ["3 clicks counterclockwise"]
+  expect log(tab) == [-3]
   expect tab.attribute("Sound", "aria-pressed") == "true"
 }
 
@@ -118,7 +119,7 @@ test "what took a control's place can be pressed after a pause" {
   hand.tap_quickly(again)
   wait(200ms)
   hand.tap_quickly(again)
-  expect logged_turns(tab).size == 1
+  expect log(tab).size == 1
 }
 
 test "once a press has been taken away, that pointer turns nothing" {
@@ -130,12 +131,12 @@ test "once a press has been taken away, that pointer turns nothing" {
   tab.fire_event(surface, each("pointercancel", "lostpointercapture"))
   tab.point_at(surface, 160.0, 60.0)
   tab.pointer_up()
-  expect logged_turns(tab).is_empty()
+  expect log(tab).is_empty()
 
   // The next press works as usual.
   tab.point_at(surface, 90.0, 10.0)
   tab.pointer_down()
   tab.point_at(surface, 160.0, 60.0)
   tab.pointer_up()
-  expect logged_turns(tab).size == 1
+  expect log(tab).size == 1
 }

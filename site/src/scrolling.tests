@@ -1,7 +1,8 @@
 import random
 import test_tabs { css, wait }
-import ./testing/browsing { log, planned_turns, play }
 import ./testing/hand { Hand, Pointer, open_with, spot_in, spot_on_forecast }
+import ./testing/screen { log, planned_turns }
+import ./testing/steps { play }
 
 with test_tabs
 

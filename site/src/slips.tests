@@ -1,9 +1,7 @@
 // How a slip of one click is forgiven on the page.
 import test_tabs { BrowserTab, css, open_tab, wait }
-import ./testing/browsing {
-  is_bar_down, log, notch_angles, open_planning, pick, pin_angles, plan_readings, planned_turns,
-  play, point_at_turn, score, stars, turn, write,
-}
+import ./testing/screen { is_bar_down, log, notch_angles, pin_angles, plan_readings, planned_turns, score, stars }
+import ./testing/steps { open_planning, pick, play, point_at_turn, turn, write }
 
 with test_tabs
 

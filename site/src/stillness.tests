@@ -1,8 +1,9 @@
 // Nothing moves from under the hand, wherever the page is scrolled.
 import random
 import test_tabs { BrowserTab, css, wait }
-import ./testing/browsing { is_bar_down, log, planned_turns, play, score, stars, write }
 import ./testing/hand { Hand, Pointer, open_with, spot_in, spot_on_dial }
+import ./testing/screen { is_bar_down, log, planned_turns, score, stars }
+import ./testing/steps { play, write }
 
 with test_tabs
 

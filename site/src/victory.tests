@@ -1,13 +1,12 @@
 import test_tabs { BrowserTab, css, open_tab, wait }
 import ./showpieces { Showpiece }
 import ./solver
-import ./testing/browsing { is_bar_down, logged_turns, notch_angles, play, score, turn }
+import ./testing/screen { is_bar_down, log, notch_angles, score, stars }
+import ./testing/steps { play, turn }
 
 with test_tabs
 
-fn award(tab: BrowserTab) -> (Int, Text) {
-  (tab.count(css(".victory .earned")), tab.texts(css(".victory p"))[0])
-}
+fn award(tab: BrowserTab) -> (Int, Text) { (stars(tab), tab.texts(css(".victory p"))[0]) }
 
 test "par earns three stars, and more changes earn fewer" {
   tab = open_tab("/?safe=tea_caddy")
@@ -28,7 +27,7 @@ test "an open safe's wheels can't be turned or undone" {
   play(tab, [12, -1])
   tab.press("z")
   tab.press("backspace")
-  expect logged_turns(tab) == ["10 clicks clockwise"] and notch_angles(tab) == [0, 0, 0]
+  expect log(tab) == [10] and notch_angles(tab) == [0, 0, 0]
 }
 
 test "the page comes back to the first safe that hasn't been opened" {
@@ -45,11 +44,11 @@ test "Back leads to the safe before, locked again" {
   tab.click("Next safe")
   play(tab, [2])
   tab.back()
-  expect tab.texts(css("h2")) == ["The Music Box"] and logged_turns(tab).is_empty()
+  expect tab.texts(css("h2")) == ["The Music Box"] and log(tab).is_empty()
 }
 
 fn expect_locked(tab: BrowserTab, title: Str) {
-  expect tab.texts(css("h2")) == [title] and logged_turns(tab).is_empty() and not is_bar_down(tab)
+  expect tab.texts(css("h2")) == [title] and log(tab).is_empty() and not is_bar_down(tab)
 }
 
 type Exit = next_safe | cabinet | workshop

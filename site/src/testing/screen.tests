@@ -1,11 +1,5 @@
-// Steps and readings that the page tests share.
-import test_tabs { BrowserTab, css, open_tab }
-import ./hand { mouse_in, spot_on_forecast }
-
-pub fn turn(tab: BrowserTab, clicks: Int) {
-  button = if clicks > 0 { "One click clockwise" } else { "One click counterclockwise" }
-  for _ in 0..clicks.abs() { tab.click(button) }
-}
+// What the page shows, read back for the page tests.
+import test_tabs { BrowserTab, css, wait }
 
 pub fn style(tab: BrowserTab, selector: Str) -> Text {
   tab.attribute(css(selector), "style") else ""
@@ -31,58 +25,27 @@ pub fn is_bar_down(tab: BrowserTab) -> Bool { tab.count(css(".bar.down")) == 1 }
 // The changes of direction, par and the notches that are set.
 pub fn score(tab: BrowserTab) -> List<Text> { tab.texts(css(".score dd")) }
 
-pub fn logged_turns(tab: BrowserTab) -> List<Text> {
-  List.filled_by(tab.count(css(".turn-log li")), index => {
-    tab.attribute(css(".turn-log li:nth-child({index + 1})"), "aria-label") else ""
-  })
+// The log, where clockwise is positive. Each entry's number and its label have to agree.
+pub fn log(tab: BrowserTab) -> List<Int> {
+  var turns = List<Int>()
+  for index, shown in tab.texts(css(".turn-log li")) {
+    count = shown.to_int() else panic("it isn't a number")
+    clicks = if count == 1 { "1 click" } else { "{count} clicks" }
+    label = tab.attribute(css(".turn-log li:nth-child({index + 1})"), "aria-label")
+    expect label == "{clicks} clockwise" or label == "{clicks} counterclockwise"
+    turns.push(if label == "{clicks} clockwise" { count } else { -count })
+  }
+
+  turns
 }
 
-// The log, where clockwise is positive.
-pub fn log(tab: BrowserTab) -> List<Int> {
-  logged_turns(tab).map(turn => {
-    (count, _) = turn.cut(' ')
-    (count.to_int() else panic("it isn't a number"))
-      * (if turn.ends_with(" clockwise") { 1 } else { -1 })
-  })
+// The log, once any long turn or run of up to 30 clicks has ended.
+pub fn log_at_rest(tab: BrowserTab) -> List<Int> {
+  wait(2s)
+  log(tab)
 }
 
 pub fn stars(tab: BrowserTab) -> Int { tab.count(css(".victory .earned")) }
-
-pub fn play(tab: BrowserTab, turns: [Int]) {
-  for clicks in turns {
-    for _ in 0..clicks.abs() {
-      tab.press(if clicks > 0 { "right" } else { "left" })
-    }
-  }
-}
-
-pub fn open_planning(safe: Str) -> BrowserTab {
-  tab = open_tab("/?safe={safe}")
-  tab.click("Planning")
-  tab
-}
-
-// Types in a line for each turn, after the selected one.
-pub fn write(tab: BrowserTab, turns: [Int]) {
-  for clicks in turns {
-    direction = css(".notebook form .direction")
-    if tab.name_of(direction).ends_with(" clockwise") != (clicks > 0) { tab.click(direction) }
-    tab.type("Clicks of new line", "{clicks.abs()}")
-    tab.click(css(".notebook .add"))
-  }
-}
-
-// Brings the forecast into sight, and points the mouse at a turn in its top row.
-pub fn point_at_turn(tab: BrowserTab, clicks: Int) {
-  tab.hover(css(".plot"))
-  mouse_in(tab).slide(spot_on_forecast(tab, clicks))
-}
-
-pub fn pick(tab: BrowserTab, clicks: Int) {
-  point_at_turn(tab, clicks)
-  tab.pointer_down()
-  tab.pointer_up()
-}
 
 // The plan's lines, as their controls show them.
 pub fn planned_turns(tab: BrowserTab) -> List<Int> {
