@@ -1,4 +1,5 @@
 import test_tabs { BoundingBox, BrowserTab, css, open_blank_tab, open_tab, role, wait }
+import ./testing/samples { vault_solution }
 import ./testing/screen { is_bar_down, notch_angles, score }
 import ./testing/steps { open_planning, play, write }
 import ./words
@@ -77,8 +78,6 @@ test "the largest safe fits a small phone" {
   expect not tab.overflows_horizontally(css("html"))
 }
 
-const vault_plan = [-25, 13, -10, 8, -4, 2]
-
 fn holds(outer: BoundingBox, inner: BoundingBox) -> Bool {
   outer.x <= inner.x
     and inner.x + inner.width <= outer.x + outer.width
@@ -99,7 +98,7 @@ test "at 1280 by 800, the largest safe, its forecast and a six-line plan are in 
   if each(false, true) { tab.add_touch_screen() }
   tab.visit("/?safe=queens_vault")
   tab.click("Planning")
-  write(tab, vault_plan)
+  write(tab, vault_solution)
   expect_in_sight_together(tab, 1280.0, 800.0, [".case", ".planner", ".notebook", ".switch"])
   list = tab.bounding_box(css(".lines"))
   expect tab.bounding_boxes(css(".lines li")).count(line => holds(list, line)) == 6
@@ -108,7 +107,7 @@ test "at 1280 by 800, the largest safe, its forecast and a six-line plan are in 
 test "on a phone either way up, nothing scrolls sideways while planning" {
   set_time_limit(2m)
   tab = open_planning("queens_vault")
-  write(tab, vault_plan + [99, -99, 1, 1])
+  write(tab, vault_solution + [99, -99, 1, 1])
   for (width, height) in [(320, 640), (390, 844), (568, 320), (667, 375), (844, 390)] {
     tab.resize(width, height)
     parts = ["html", ".lines", ".controls", ".ways", ".score", ".tools"]

@@ -1,5 +1,6 @@
 import test_tabs { BoundingBox, BrowserTab, css, open_tab }
 import ./testing/hand { spot_in }
+import ./testing/samples { all_but_last_click, vault_solution }
 import ./testing/screen { angle, is_bar_down, notch_angles, score, style }
 import ./testing/steps { play, turn }
 
@@ -106,7 +107,7 @@ test "the bar is drawn up until the last click, and then with each finger deep i
   set_time_limit(2m)
   tab = open_tab("/?safe=queens_vault")
   raised = tab.bounding_box(css(".beam")).y
-  for clicks in [-25, 13, -10, 8, -4, 1] {
+  for clicks in all_but_last_click(vault_solution) {
     play(tab, [clicks])
     expect_fingers_on_rims(tab)
   }

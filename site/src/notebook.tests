@@ -1,7 +1,5 @@
 import test_tabs { BrowserTab, css, open_blank_tab, open_tab }
-import ./testing/screen {
-  is_bar_down, log, notch_angles, plan_readings, planned_turns, refusals, selected_line, stars,
-}
+import ./testing/screen { is_bar_down, log, notch_angles, plan_readings, planned_turns, refusals, selected_line, stars }
 import ./testing/steps { open_planning, play, turn, write }
 
 with test_tabs

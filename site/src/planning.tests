@@ -1,6 +1,10 @@
 // How the plan, the forecast and the real safe work together on the page.
 import test_tabs { BrowserTab, css, wait }
-import ./testing/screen { is_bar_down, log, log_at_rest, notch_angles, pin_angles, plan_readings, planned_turns, refusals, score, selected_line, stars }
+import ./testing/samples { vault_solution }
+import ./testing/screen {
+  is_bar_down, log, log_at_rest, notch_angles, pin_angles, plan_readings, planned_turns, refusals,
+  score, selected_line, stars,
+}
 import ./testing/steps { open_planning, pick, play, point_at_turn, write }
 
 with test_tabs
@@ -161,7 +165,7 @@ test "lines that go the same way stay apart in the plan, and are one turn in the
 
 test "the Queen's Vault reads the same after a stop, and opens as it said" {
   tab = open_planning("queens_vault")
-  write(tab, [-25, 13, -10, 8, -4, 2])
+  write(tab, vault_solution)
   promised = plan_readings(tab)
   expect promised == [
     "F and G set, 0 changes",
@@ -175,7 +179,7 @@ test "the Queen's Vault reads the same after a stop, and opens as it said" {
   tab.click("Run plan")
   wait(600ms)
   tab.click("Stop")
-  expect log_at_rest(tab) == [-10] and planned_turns(tab) == [-15, 13, -10, 8, -4, 2]
+  expect log_at_rest(tab) == [-10] and planned_turns(tab) == [-15] + vault_solution[1..]
   expect plan_readings(tab) == promised
   run_to_the_end(tab)
   expect score(tab) == ["5", "5", "7 of 7"] and stars(tab) == 3

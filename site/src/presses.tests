@@ -1,13 +1,11 @@
 import test_tabs { BoundingBox, BrowserTab, css, open_tab, wait }
 import ./layout { Point }
 import ./testing/hand { Hand, Pointer, mouse_in, open_with, spot_in, spot_on_forecast }
+import ./testing/samples { all_but_last_click, vault_solution }
 import ./testing/screen { is_bar_down, log }
 import ./testing/steps { play }
 
 with test_tabs
-
-// One more click clockwise opens the Queen's Vault, whose chart is as tall as any.
-const all_but_the_last_click = [-25, 13, -10, 8, -4, 1]
 
 fn double_click(tab: BrowserTab, target: Str) {
   tab.hover(target)
@@ -18,7 +16,7 @@ fn double_click(tab: BrowserTab, target: Str) {
 test "the tap that opens a safe doesn't go on to press Next safe" {
   hand = open_with(:finger, "queens_vault")
   tab = hand.tab
-  play(tab, all_but_the_last_click)
+  play(tab, all_but_last_click(vault_solution))
   hand.scroll_to(175.0)
   spot = spot_on_forecast(tab, 1, row: 4)
   hand.tap(spot)
@@ -30,7 +28,7 @@ test "the tap that opens a safe doesn't go on to press Next safe" {
 
 test "a double click on Play again makes no turn" {
   tab = open_tab("/?safe=queens_vault")
-  play(tab, all_but_the_last_click + [1])
+  play(tab, vault_solution)
   double_click(tab, "Play again")
   expect log(tab).is_empty()
 }

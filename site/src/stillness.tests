@@ -1,13 +1,13 @@
 // Nothing moves from under the hand, wherever the page is scrolled.
 import random
 import test_tabs { BrowserTab, css, wait }
+import ./attempt { direction_of }
 import ./testing/hand { Hand, Pointer, open_with, spot_in, spot_on_dial }
+import ./testing/samples { all_but_last_click, vault_solution }
 import ./testing/screen { is_bar_down, log, planned_turns, score, stars }
 import ./testing/steps { play, write }
 
 with test_tabs
-
-const vault_plan: List<Int> = [-25, 13, -10, 8, -4, 2]
 
 fn drag_after_hint(hand: Hand, from: F64, through: F64) {
   tab = hand.tab
@@ -81,17 +81,17 @@ fn tap_twice_at_foot(hand: Hand, button: Str, across: F64, down: F64) {
 test "two taps on Undo after a hint undo twice, and leave the plan as written" {
   set_time_limit(2m)
   (button, across, left) = each(("Undo turn", 0.9, List<Int>()), ("Undo click", 0.5, [-3]))
-  hand = planned_vault(vault_plan, [-3, 2])
+  hand = planned_vault(vault_solution, [-3, 2])
   hand.tab.click("Hint")
   tap_twice_at_foot(hand, button, across, 0.5)
-  expect (log(hand.tab), planned_turns(hand.tab)) == (left, vault_plan)
+  expect (log(hand.tab), planned_turns(hand.tab)) == (left, vault_solution)
 }
 
 test "two taps on Undo that take a row off the log leave the plan as written" {
   set_time_limit(2m)
-  hand = planned_vault(vault_plan + [-5], [-3, 2, -3, 2, -3, 2, -3])
+  hand = planned_vault(vault_solution + [-5], [-3, 2, -3, 2, -3, 2, -3])
   tap_twice_at_foot(hand, "Undo turn", 0.9, 0.1)
-  expect (log(hand.tab), planned_turns(hand.tab)) == ([-3, 2, -3, 2, -3], vault_plan + [-5])
+  expect (log(hand.tab), planned_turns(hand.tab)) == ([-3, 2, -3, 2, -3], vault_solution + [-5])
 }
 
 test "a scrolled safe holds still as it opens, and then the stars come into sight" {
@@ -100,7 +100,7 @@ test "a scrolled safe holds still as it opens, and then the stars come into sigh
     each((390, 844, 175.0), (390, 844, 5000.0), (768, 1024, 5000.0), (1280, 600, 5000.0))
   hand = open_with(:finger, "queens_vault", width: width, height: height)
   tab = hand.tab
-  play(tab, [-25, 13, -10, 8, -4, 1])
+  play(tab, all_but_last_click(vault_solution))
   hand.scroll_to(scrolled)
   locked = tab.bounding_box(css(".case"))
   always(
@@ -120,12 +120,12 @@ test "a scrolled safe holds still as it opens, and then the stars come into sigh
 test "on a phone, Run plan and Stop hold still while a run opens the safe" {
   set_time_limit(2m)
   (width, height) = each((390, 844), (844, 390))
-  (safe, turns) = each(("tea_caddy", [5, -1][..]), ("queens_vault", [-25, 13, -10, 8, -4, 1][..]))
+  (safe, turns) = each(("tea_caddy", [5, -2][..]), ("queens_vault", vault_solution[..]))
   hand = open_with(:finger, safe, width: width, height: height)
   tab = hand.tab
   tab.click("Planning")
-  play(tab, turns)
-  write(tab, [turns[turns.size - 1]])
+  play(tab, all_but_last_click(turns))
+  write(tab, [direction_of(turns[turns.size - 1]).step])
   hand.scroll_to(250.0)
   buttons = tab.bounding_boxes(css(".actions button"))
   always(
@@ -167,7 +167,7 @@ fn expect_to_hold_still(tab: BrowserTab, parts: Str, keys: Str) {
 test "no turn, Undo, hint or opening moves the safe or a control, and none changes the plan" {
   set_time_limit(5m)
   (width, height) = windows[each(0..windows.size)]
-  lines = each(List<Int>(), vault_plan)
+  lines = each(List<Int>(), vault_solution)
   hand = open_with(:mouse, "queens_vault", width: width, height: height)
   tab = hand.tab
   if not lines.is_empty() { tab.click("Planning") }
@@ -185,7 +185,7 @@ test "no turn, Undo, hint or opening moves the safe or a control, and none chang
 
   expect_to_hold_still(tab, controls, "h r")
   expect planned_turns(tab) == lines
-  play(tab, [-25, 13, -10, 8, -4, 1])
+  play(tab, all_but_last_click(vault_solution))
   hand.scroll_to_foot()
   expect_to_hold_still(tab, ".case, .switch, .controls button", "right")
   expect is_bar_down(tab)

@@ -1,4 +1,4 @@
-// Trains and plans that several files' tests share.
+// Trains, plans and turns that several files' tests share.
 import ../attempt { direction_of }
 import ../plan { Plan }
 import ../train { Train, Wheel }
@@ -58,4 +58,13 @@ pub fn written(turns: [Int]) -> Plan {
   for clicks in turns { plan.add(direction_of(clicks), clicks.abs()) }
 
   plan
+}
+
+// The turns that open the Queen's Vault at par. It's the largest of the twelve safes.
+pub const vault_solution: List<Int> = [-25, 13, -10, 8, -4, 2]
+
+// These turns, with the last one a click shorter.
+pub fn all_but_last_click(turns: [Int]) -> List<Int> {
+  last = turns.size - 1
+  turns[..last] + [turns[last] - direction_of(turns[last]).step]
 }
