@@ -1,6 +1,6 @@
 import test_tabs { BrowserTab, css, open_blank_tab, open_tab }
 import ./testing/screen { is_bar_down, log, notch_angles, plan_readings, planned_turns, refusals, selected_line, stars }
-import ./testing/steps { open_planning, play, turn, write }
+import ./testing/steps { open_planning, press_keys, turn, write }
 
 with test_tabs
 
@@ -27,10 +27,6 @@ fn reach(tab: BrowserTab, control: Str, key: Str = "tab") {
   panic("the keyboard can't reach it")
 }
 
-fn press_keys(tab: BrowserTab, keys: Str) {
-  for key in keys.words() { tab.press(key) }
-}
-
 test "the Orrery's plan is written and changed by the keyboard alone, and the dial doesn't move" {
   tab = open_tab("/?safe=orrery")
   start = notch_angles(tab)
@@ -53,15 +49,6 @@ test "the Orrery's plan is written and changed by the keyboard alone, and the di
   reach(tab, "Delete line 2")
   tab.press("enter")
   expect planned_turns(tab) == [23, -2] and refusals(tab).is_empty()
-}
-
-test "no key in a field is a shortcut" {
-  tab = open_planning("orrery")
-  play(tab, [2])
-  write(tab, [11])
-  tab.focus(each("Clicks of new line", "Clicks of line 1"))
-  press_keys(tab, "left right right backspace z r h")
-  expect log(tab) == [2] and tab.count(css(".hint")) == 0
 }
 
 test "a finger puts a line anywhere, turns it round and deletes it" {

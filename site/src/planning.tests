@@ -1,10 +1,7 @@
 // How the plan, the forecast and the real safe work together on the page.
 import test_tabs { BrowserTab, css, wait }
 import ./testing/samples { vault_solution }
-import ./testing/screen {
-  is_bar_down, log, log_at_rest, notch_angles, pin_angles, plan_readings, planned_turns, refusals,
-  score, selected_line, stars,
-}
+import ./testing/screen { is_bar_down, log, log_at_rest, notch_angles, pin_angles, plan_readings, planned_turns, refusals, score, selected_line, stars }
 import ./testing/steps { open_planning, pick, play, point_at_turn, write }
 
 with test_tabs

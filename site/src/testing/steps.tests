@@ -44,3 +44,8 @@ pub fn pick(tab: BrowserTab, clicks: Int) {
   tab.pointer_down()
   tab.pointer_up()
 }
+
+// The keys' names have spaces between them.
+pub fn press_keys(tab: BrowserTab, keys: Str) {
+  for key in keys.words() { tab.press(key) }
+}

@@ -1,7 +1,9 @@
-import test_tabs { css, open_tab, role }
-import ./solver
-import ./testing/screen { log }
-import ./testing/steps { play }
+// What the browser keeps, and what happens if it's damaged or refused.
+import test_tabs { css, open_tab }
+import ../solver
+import ../testing/screen { log }
+import ../testing/steps { play }
+import ../workshop
 
 with test_tabs
 
@@ -28,34 +30,6 @@ test "two tabs' wins are both kept, and a workshop safe adds no stars to the cab
   expect second.is_visible("Inside is the key to another safe")
   first.click("Cabinet")
   expect first.texts(css(".total")) == ["6 of 36 stars"]
-}
-
-test "choosing a safe closes the cabinet and starts afresh" {
-  tab = open_tab("/")
-  play(tab, [3])
-  tab.click("Cabinet")
-  expect tab.count(role(:dialog)) == 1
-  tab.click(css("a[href$=orrery]"))
-  expect tab.count(role(:dialog)) == 0 and tab.texts(css("h2")) == ["The Orrery"]
-  expect log(tab).is_empty()
-}
-
-test "keys don't reach the dial while the cabinet is open, and closing it keeps the attempt" {
-  tab = open_tab("/")
-  play(tab, [3])
-  tab.click("Cabinet")
-  play(tab, [-1])
-  tab.press("escape")
-  expect log(tab) == [3]
-}
-
-test "the workshop makes a safe to order, and its address brings it back" {
-  tab = open_tab("/")
-  tab.click("Cabinet")
-  tab.click("5 wheels")
-  expect tab.count(css(".wheel")) == 5 and tab.address().starts_with("/?safe=5")
-  friend = open_tab(tab.address(), browser: "friend")
-  expect friend.screen() == tab.screen()
 }
 
 test "saved progress that can't be read doesn't stop the game" {

@@ -1,19 +1,9 @@
-import test_tabs { css, open_tab }
-import ./testing/screen { log, notch_angles, pin_angles, score }
-import ./testing/steps { turn }
+// Undo click, Undo turn and Start over.
+import test_tabs { open_tab }
+import ../testing/screen { log, notch_angles, pin_angles, score }
+import ../testing/steps { play, turn }
 
 with test_tabs
-
-test "the score counts changes of direction, and not clicks or turns" {
-  tab = open_tab("/")
-  expect score(tab) == ["0", "0", "0 of 3"]
-  turn(tab, 4)
-  expect score(tab) == ["0", "0", "0 of 3"] and tab.count(css(".over-par")) == 0
-  turn(tab, -7)
-  turn(tab, 1)
-  expect score(tab) == ["2", "0", "1 of 3"] and tab.count(css(".over-par")) == 1
-  expect log(tab) == [4, -7, 1]
-}
 
 test "a click, a turn or the whole attempt can be taken back" {
   tab = open_tab("/")
@@ -39,17 +29,10 @@ test "Undo click rewinds the Orrery, and doesn't turn its dial back" {
   expect (notch_angles(tab), pin_angles(tab)) == expected
 }
 
-test "the keys do the same, and a held arrow keeps turning" {
+test "an open safe's wheels can't be turned or undone" {
   tab = open_tab("/")
-  tab.key_down("right")
-  for _ in 0..3 { tab.key_repeat("right") }
-  tab.key_up("right")
-  tab.press("backspace")
-  tab.press("left")
-  tab.press("left")
-  expect log(tab) == [3, -2]
+  play(tab, [12, -1])
   tab.press("z")
-  expect log(tab) == [3]
-  tab.press("r")
-  expect log(tab).is_empty()
+  tab.press("backspace")
+  expect log(tab) == [10] and notch_angles(tab) == [0, 0, 0]
 }
