@@ -70,3 +70,17 @@ pub fn selected_line(tab: BrowserTab) -> List<Text> {
 pub fn refusals(tab: BrowserTab) -> List<Text> {
   tab.texts(css(".toast")).map(text => text.replace(" ×", ""))
 }
+
+pub fn caption(tab: BrowserTab) -> Text { tab.texts(css(".caption"))[0] }
+
+pub fn forecast_title(tab: BrowserTab) -> Text { tab.texts(css(".planner h3"))[0] }
+
+// The angle of each ghost notch, in degrees from 0 to 359.
+pub fn ghost_angles(tab: BrowserTab) -> List<Int> {
+  List.filled_by(tab.count(css(".ghost-notch")), index => {
+    transform = tab.attribute(css(".ghost-notch.tint-{index + 1}"), "transform") else ""
+    degrees = (transform.cut_text("rotate(").1 else "").replace(")", "").to_float()
+      else panic("the ghost has no rotation")
+    degrees.round().to_int_clamped().floor_mod(360)
+  })
+}

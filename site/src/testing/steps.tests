@@ -1,6 +1,7 @@
 // What a player does, for the page tests. In every list of turns, clockwise is positive.
-import test_tabs { BrowserTab, css, open_tab }
+import test_tabs { BrowserTab, css, open_tab, wait }
 import ./hand { mouse_in, spot_on_forecast }
+import ./screen { log }
 
 pub fn open_planning(safe: Str) -> BrowserTab {
   tab = open_tab("/?safe={safe}")
@@ -48,4 +49,18 @@ pub fn pick(tab: BrowserTab, clicks: Int) {
 // The keys' names have spaces between them.
 pub fn press_keys(tab: BrowserTab, keys: Str) {
   for key in keys.words() { tab.press(key) }
+}
+
+pub fn run_to_the_end(tab: BrowserTab) {
+  tab.click("Run plan")
+  wait(5s)
+}
+
+// Leaves the Music Box's dial five clicks into a turn of -18.
+pub fn five_clicks_into_a_turn() -> BrowserTab {
+  tab = open_tab("/")
+  pick(tab, -18)
+  wait(300ms)
+  expect log(tab) == [-5]
+  tab
 }

@@ -1,7 +1,8 @@
-import test_tabs { BrowserTab, css, open_tab, wait }
-import ./testing/hand { Hand, open_with, spot_on_forecast }
-import ./testing/screen { is_bar_down, log, log_at_rest, notch_angles }
-import ./testing/steps { pick, point_at_turn, turn }
+// What the forecast draws, and which turn a pointer picks on it.
+import test_tabs { BrowserTab, css, open_tab }
+import ../testing/hand { Hand, open_with, spot_on_forecast }
+import ../testing/screen { caption, log_at_rest, notch_angles }
+import ../testing/steps { point_at_turn, turn }
 
 with test_tabs
 
@@ -23,8 +24,6 @@ fn lane(tab: BrowserTab, number: Int) -> (Int, Int, List<Int>) {
   left = percent(tab, "{row} .rest", "x")
   (turn_at(left), turn_at(left + percent(tab, "{row} .rest", "width")), dots)
 }
-
-fn caption(tab: BrowserTab) -> Text { tab.texts(css(".caption"))[0] }
 
 test "the chart draws each wheel's band and dots, and follows the dial" {
   tab = open_tab("/")
@@ -58,46 +57,6 @@ test "pointing at a turn previews it, and moves nothing" {
   expect tab.count(css(".ghost-notch")) == 0
   point_at_turn(tab, 11)
   expect caption(tab) == "Turning 11 clicks clockwise opens the safe. It’s a change of direction."
-}
-
-test "a long turn ends just where its single clicks do" {
-  tab = open_tab("/")
-  pick(tab, -13)
-  expect log_at_rest(tab) == [-13] and notch_angles(tab) == [30, 120, 240]
-  tab.click("Start over")
-  turn(tab, -13)
-  expect notch_angles(tab) == [30, 120, 240]
-}
-
-test "a long turn stops when the bar drops" {
-  tab = open_tab("/")
-  pick(tab, 17)
-  wait(2s)
-  expect is_bar_down(tab) and log(tab) == [10]
-}
-
-test "a double click makes one turn" {
-  tab = open_tab("/")
-  pick(tab, 1)
-  wait(150ms)
-  pick(tab, 1)
-  expect log_at_rest(tab) == [1]
-}
-
-test "a double click makes the whole of a long turn" {
-  tab = open_tab("/")
-  pick(tab, -18)
-  wait(150ms)
-  pick(tab, -18)
-  expect log_at_rest(tab) == [-18]
-}
-
-test "a quick pick somewhere else isn't a double click" {
-  tab = open_tab("/")
-  pick(tab, -18)
-  wait(150ms)
-  pick(tab, 6)
-  expect log_at_rest(tab) == [-3]
 }
 
 test "letting go outside the chart makes no turn" {

@@ -1,6 +1,10 @@
-import test_tabs { BrowserTab, css, open_blank_tab, open_tab }
-import ./testing/screen { is_bar_down, log, notch_angles, plan_readings, planned_turns, refusals, selected_line, stars }
-import ./testing/steps { open_planning, press_keys, turn, write }
+// Typing, changing and deleting a plan's lines, and what empties it.
+import test_tabs { BrowserTab, css, open_blank_tab, open_tab, wait }
+import ../testing/screen {
+  is_bar_down, log, notch_angles, pin_angles, plan_readings, planned_turns, refusals, score,
+  selected_line, stars,
+}
+import ../testing/steps { open_planning, pick, play, press_keys, turn, write }
 
 with test_tabs
 
@@ -71,18 +75,6 @@ test "a finger puts a line anywhere, turns it round and deletes it" {
   expect planned_turns(tab) == [1, 4, -2] and selected_line(tab) == ["2"]
 }
 
-test "a double click on Delete leaves the line that takes its place" {
-  tab = open_planning("orrery")
-  write(tab, [1, 2, 3])
-  tab.hover("Delete line 1")
-  for _ in 0..2 {
-    tab.pointer_down()
-    tab.pointer_up()
-  }
-
-  expect planned_turns(tab) == [2, 3]
-}
-
 test "the readings follow the real safe, and the lines stay as written" {
   tab = open_planning("tea_caddy")
   write(tab, [5, -2])
@@ -149,4 +141,21 @@ test "going to another safe or reloading empties the plan" {
   expect not tab.is_checked("Planning")
   tab.click("Planning")
   expect planned_turns(tab).is_empty()
+}
+
+test "writing and editing a plan that would open the safe moves nothing and earns nothing" {
+  tab = open_planning("tea_caddy")
+  play(tab, [5])
+  before = (notch_angles(tab), pin_angles(tab), score(tab), log(tab))
+  pick(tab, -2)
+  write(tab, [9])
+  tab.click("Direction of line 2: clockwise")
+  tab.click("Delete line 1")
+  tab.type("Clicks of line 1", "2")
+  tab.press("enter")
+  tab.click("Select line 1")
+  wait(2s)
+  expect plan_readings(tab) == ["opens on its 2nd click, 1 change"]
+  expect (notch_angles(tab), pin_angles(tab), score(tab), log(tab)) == before
+  expect not is_bar_down(tab) and stars(tab) == 0 and tab.stored(:local, "progress") is none
 }

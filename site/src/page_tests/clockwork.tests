@@ -1,8 +1,9 @@
+// The picture of the safe: its wheels, pins, belts, bar and door.
 import test_tabs { BoundingBox, BrowserTab, css, open_tab }
-import ./testing/hand { spot_in }
-import ./testing/samples { all_but_last_click, vault_solution }
-import ./testing/screen { angle, is_bar_down, notch_angles, score, style }
-import ./testing/steps { play, turn }
+import ../testing/hand { spot_in }
+import ../testing/samples { all_but_last_click, vault_solution }
+import ../testing/screen { angle, is_bar_down, notch_angles, score, style }
+import ../testing/steps { play, turn }
 
 with test_tabs
 

@@ -1,8 +1,8 @@
 // Any other control stops a long turn or a run where it is.
 import test_tabs { BrowserTab, css, open_tab, wait }
-import ./keys
-import ./testing/screen { is_bar_down, log, log_at_rest, planned_turns }
-import ./testing/steps { open_planning, pick, write }
+import ../keys
+import ../testing/screen { is_bar_down, log, log_at_rest, planned_turns }
+import ../testing/steps { five_clicks_into_a_turn, open_planning, pick, write }
 
 with test_tabs
 
@@ -48,14 +48,6 @@ const shortcuts: List<Interruption> = [
 
 // A control that's added to the page needs a row in one of the lists.
 fn count_controls(tab: BrowserTab) -> Int { tab.count(css("button, a, input, select")) }
-
-fn five_clicks_into_a_turn() -> BrowserTab {
-  tab = open_tab("/")
-  pick(tab, -18)
-  wait(300ms)
-  expect log(tab) == [-5]
-  tab
-}
 
 fn five_clicks_into_a_run() -> BrowserTab {
   tab = open_planning("orrery")
@@ -109,14 +101,6 @@ test "picking on the forecast stops a long turn, and makes no other until the ne
   expect log_at_rest(tab) == [-5]
   pick(tab, 2)
   expect log_at_rest(tab) == [-5, 2]
-}
-
-test "a double click that stops a long turn doesn't start another" {
-  tab = five_clicks_into_a_turn()
-  pick(tab, 6)
-  wait(150ms)
-  pick(tab, 6)
-  expect log_at_rest(tab) == [-5]
 }
 
 test "a press just after a long turn has ended doesn't start another" {

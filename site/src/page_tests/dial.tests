@@ -1,6 +1,7 @@
+// Dragging the dial.
 import test_tabs { BrowserTab, css, open_tab }
-import ./testing/hand { mouse_in, open_with, spot_on_dial }
-import ./testing/screen { is_bar_down, notch_angles }
+import ../testing/hand { mouse_in, open_with, spot_on_dial }
+import ../testing/screen { is_bar_down, notch_angles }
 
 with test_tabs
 

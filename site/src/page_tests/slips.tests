@@ -1,7 +1,9 @@
 // How a slip of one click is forgiven on the page.
 import test_tabs { BrowserTab, css, open_tab, wait }
-import ./testing/screen { is_bar_down, log, notch_angles, pin_angles, plan_readings, planned_turns, score, stars }
-import ./testing/steps { open_planning, pick, play, point_at_turn, turn, write }
+import ../testing/screen {
+  caption, is_bar_down, log, notch_angles, pin_angles, plan_readings, planned_turns, score, stars,
+}
+import ../testing/steps { open_planning, pick, play, point_at_turn, turn, write }
 
 with test_tabs
 
@@ -83,7 +85,7 @@ test "a turn that's picked after a slip forgives it, and isn't called a change" 
   tab = open_tab("/?safe=tea_caddy")
   play(tab, [3, -1])
   point_at_turn(tab, 3)
-  expect tab.texts(css(".caption")) == ["Turning 3 clicks clockwise leaves B set."]
+  expect caption(tab) == "Turning 3 clicks clockwise leaves B set."
   pick(tab, 3)
   wait(1s)
   expect tally(tab) == ([5], "0")
