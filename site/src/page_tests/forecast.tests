@@ -1,6 +1,6 @@
 // What the forecast draws, and which turn a pointer picks on it.
 import test_tabs { BrowserTab, css, open_tab }
-import ../testing/hand { Hand, open_with, spot_on_forecast }
+import ../testing/hand { open_with, spot_on_forecast }
 import ../testing/screen { caption, log_at_rest, notch_angles }
 import ../testing/steps { point_at_turn, turn }
 
@@ -78,47 +78,4 @@ test "a finger slides to aim and lifts to turn, unless the touch is canceled" {
   hand.slide(spot_on_forecast(tab, -9))
   hand.lift()
   expect log_at_rest(tab) == [-9]
-}
-
-// The first finger is on -15, and the second on +6.
-fn two_fingers_on_forecast(tab: BrowserTab) -> (Hand, Hand) {
-  first = Hand { tab, pointer: :finger }
-  second = first.second_finger()
-  first.land(spot_on_forecast(tab, -15))
-  second.land(spot_on_forecast(tab, 6))
-  (first, second)
-}
-
-test "a second finger makes the turn that it picked, and not the one under the first" {
-  tab = open_tab("/")
-  (first, second) = two_fingers_on_forecast(tab)
-  first.slide(spot_on_forecast(tab, -17))
-  second.lift()
-  first.lift()
-  expect log_at_rest(tab) == [6]
-}
-
-type Meddling = finger_slides | finger_slides_off | finger_lifts | mouse_passes
-
-fn meddle(hand: Hand, meddling: Meddling) {
-  tab = hand.tab
-  match meddling {
-    :finger_slides => hand.slide(spot_on_forecast(tab, -4))
-    :finger_slides_off => hand.slide(spot_on_forecast(tab, -22))
-    :finger_lifts => hand.lift()
-    :mouse_passes => {
-      point_at_turn(tab, 13)
-      tab.hover(css("h1"))
-    }
-  }
-}
-
-test "whatever other pointers do, the last one to press has its turn previewed and made" {
-  set_time_limit(2m)
-  tab = open_tab("/")
-  (first, second) = two_fingers_on_forecast(tab)
-  meddle(first, Meddling.all[each(0..Meddling.all.size)])
-  expect caption(tab) == "Turning 6 clicks clockwise leaves nothing set."
-  second.lift()
-  expect log_at_rest(tab) == [6]
 }

@@ -99,7 +99,7 @@ test "a bad number is refused with the reason, and the line is as it was" {
   expect refusals(tab) == [bad_number] and planned_turns(tab) == [99]
 }
 
-test "a new line with a bad number is refused too" {
+test "a new line with a bad number is refused with the reason" {
   tab = open_planning("orrery")
   tab.type("Clicks of new line", each("0", "100", "2.5", "x", ""))
   tab.click("Add first")

@@ -1,5 +1,5 @@
 // What the page shows, read back for the page tests.
-import test_tabs { BrowserTab, css, wait }
+import test_tabs { BoundingBox, BrowserTab, css, wait }
 
 pub fn style(tab: BrowserTab, selector: Str) -> Text {
   tab.attribute(css(selector), "style") else ""
@@ -83,4 +83,20 @@ pub fn ghost_angles(tab: BrowserTab) -> List<Int> {
       else panic("the ghost has no rotation")
     degrees.round().to_int_clamped().floor_mod(360)
   })
+}
+
+pub fn holds(outer: BoundingBox, inner: BoundingBox) -> Bool {
+  outer.x <= inner.x
+    and inner.x + inner.width <= outer.x + outer.width
+    and outer.y <= inner.y
+    and inner.y + inner.height <= outer.y + outer.height
+}
+
+// Each of these parts is wholly in a window of this size, and none covers another.
+pub fn expect_in_sight_together(tab: BrowserTab, width: F64, height: F64, parts: [Str]) {
+  boxes = parts.map(part => tab.bounding_box(css(part)))
+  for index, box in boxes {
+    expect holds(BoundingBox { x: 0.0, y: 0.0, width, height }, box)
+    expect not boxes[..index].any(other => other.overlaps(box))
+  }
 }

@@ -1,6 +1,6 @@
 // What a player does, for the page tests. In every list of turns, clockwise is positive.
 import test_tabs { BrowserTab, css, open_tab, wait }
-import ./hand { mouse_in, spot_on_forecast }
+import ./hand { mouse_in, spot_on_dial, spot_on_forecast }
 import ./screen { log }
 
 pub fn open_planning(safe: Str) -> BrowserTab {
@@ -63,4 +63,10 @@ pub fn five_clicks_into_a_turn() -> BrowserTab {
   wait(300ms)
   expect log(tab) == [-5]
   tab
+}
+
+// Moves the mouse to each of these places on the dial, in degrees clockwise from its top.
+pub fn sweep(tab: BrowserTab, bearings: [F64]) {
+  dial = tab.bounding_box(css(".handle"))
+  for degrees in bearings { mouse_in(tab).slide(spot_on_dial(dial, degrees)) }
 }

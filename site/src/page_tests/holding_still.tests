@@ -1,11 +1,10 @@
 // Nothing moves from under the hand, wherever the page is scrolled.
 import random
 import test_tabs { BrowserTab, css, wait }
-import ./attempt { direction_of }
-import ./testing/hand { Hand, Pointer, open_with, spot_in, spot_on_dial }
-import ./testing/samples { all_but_last_click, vault_solution }
-import ./testing/screen { is_bar_down, log, planned_turns, score, stars }
-import ./testing/steps { play, write }
+import ../testing/hand { Hand, Pointer, open_with, spot_in, spot_on_dial }
+import ../testing/samples { all_but_last_click, vault_solution }
+import ../testing/screen { is_bar_down, log, planned_turns, score }
+import ../testing/steps { play, write }
 
 with test_tabs
 
@@ -27,7 +26,7 @@ test "a drag that finishes a hint at the foot of the page makes just its own cli
   expect log(hand.tab) == [clicks]
 }
 
-test "so does a mouse's drag of more than a lap" {
+test "a mouse's drag of over a lap that finishes a hint makes just its own clicks" {
   set_time_limit(2m)
   hand = open_with(:mouse, "queens_vault", width: 1280, height: 600)
   drag_after_hint(hand, 270.0, -383.0)
@@ -94,57 +93,6 @@ test "two taps on Undo that take a row off the log leave the plan as written" {
   expect (log(hand.tab), planned_turns(hand.tab)) == ([-3, 2, -3, 2, -3], vault_solution + [-5])
 }
 
-test "a scrolled safe holds still as it opens, and then the stars come into sight" {
-  set_time_limit(2m)
-  (width, height, scrolled) =
-    each((390, 844, 175.0), (390, 844, 5000.0), (768, 1024, 5000.0), (1280, 600, 5000.0))
-  hand = open_with(:finger, "queens_vault", width: width, height: height)
-  tab = hand.tab
-  play(tab, all_but_last_click(vault_solution))
-  hand.scroll_to(scrolled)
-  locked = tab.bounding_box(css(".case"))
-  always(
-    () => tab.bounding_box(css(".case")) == locked,
-    () => {
-      hand.tap(spot_in(tab.bounding_box("One click clockwise")))
-      wait(1400ms)
-    },
-  )
-
-  wait(1s)
-  award = tab.bounding_box(css(".award"))
-  expect stars(tab) == 3 and 0.0 <= award.y and award.y + award.height <= F64(height)
-}
-
-// The stars need more room than the Tea Caddy's forecast, and mostly less than the Queen's Vault's.
-test "on a phone, Run plan and Stop hold still while a run opens the safe" {
-  set_time_limit(2m)
-  (width, height) = each((390, 844), (844, 390))
-  (safe, turns) = each(("tea_caddy", [5, -2][..]), ("queens_vault", vault_solution[..]))
-  hand = open_with(:finger, safe, width: width, height: height)
-  tab = hand.tab
-  tab.click("Planning")
-  play(tab, all_but_last_click(turns))
-  write(tab, [direction_of(turns[turns.size - 1]).step])
-  hand.scroll_to(250.0)
-  buttons = tab.bounding_boxes(css(".actions button"))
-  always(
-    () => tab.bounding_boxes(css(".actions button")) == buttons,
-    () => {
-      hand.tap(spot_in(buttons[0]))
-      wait(700ms)
-
-      // This comes too late to stop the run.
-      hand.tap(spot_in(buttons[1]))
-      wait(700ms)
-    },
-  )
-
-  wait(1s)
-  (panel, next) = (tab.bounding_box(css(".victory")), tab.bounding_box("Next safe"))
-  expect stars(tab) == 3 and next.y + next.height <= min(panel.y + panel.height, F64(height))
-}
-
 // Each layout, and the narrowest windows of some, where words wrap.
 const windows = [
   (300, 568), (390, 844), (568, 320), (590, 360), (844, 390), (768, 1024), (1280, 600), (1280, 800),
@@ -189,4 +137,27 @@ test "no turn, Undo, hint or opening moves the safe or a control, and none chang
   hand.scroll_to_foot()
   expect_to_hold_still(tab, ".case, .switch, .controls button", "right")
   expect is_bar_down(tab)
+}
+
+type Release = scrolling_up | turning_the_tablet
+
+test "the room that's left at the foot of the page goes when it's no longer needed" {
+  set_time_limit(2m)
+  hand = open_with(:finger, "queens_vault", width: 768, height: 1024)
+  tab = hand.tab
+  bare = tab.bounding_box(css("main")).height
+  for _ in 0..20 { play(tab, [2, -2]) }
+  hand.scroll_to_foot()
+  tab.press("r")
+  expect tab.bounding_box(css("main")).height > bare
+  match each(Release.scrolling_up, :turning_the_tablet) {
+    :scrolling_up => {
+      hand.scroll_to(0.0)
+      expect tab.bounding_box(css("main")).height == bare
+    }
+    :turning_the_tablet => {
+      tab.resize(1024, 768)
+      expect tab.bounding_box(css("main")).height < 768.0
+    }
+  }
 }

@@ -1,8 +1,8 @@
+// A touch that only stops the page gliding turns nothing and writes nothing.
 import random
 import test_tabs { css, wait }
-import ./testing/hand { Hand, Pointer, open_with, spot_in, spot_on_forecast }
-import ./testing/screen { log, planned_turns }
-import ./testing/steps { play }
+import ../testing/hand { Hand, Pointer, open_with, spot_in, spot_on_forecast }
+import ../testing/screen { log, planned_turns }
 
 with test_tabs
 
@@ -78,27 +78,4 @@ test "a touch that stops a glide still stops a long turn" {
   wait(150ms)
   hand.tap(spot_on_forecast(hand.tab, 10))
   expect turns_at_rest(hand) == ([-5], [])
-}
-
-type Release = scrolling_up | turning_the_tablet
-
-test "the room that's left at the foot of the page goes when it's no longer needed" {
-  set_time_limit(2m)
-  hand = open_with(:finger, "queens_vault", width: 768, height: 1024)
-  tab = hand.tab
-  bare = tab.bounding_box(css("main")).height
-  for _ in 0..20 { play(tab, [2, -2]) }
-  hand.scroll_to_foot()
-  tab.press("r")
-  expect tab.bounding_box(css("main")).height > bare
-  match each(Release.scrolling_up, :turning_the_tablet) {
-    :scrolling_up => {
-      hand.scroll_to(0.0)
-      expect tab.bounding_box(css("main")).height == bare
-    }
-    :turning_the_tablet => {
-      tab.resize(1024, 768)
-      expect tab.bounding_box(css("main")).height < 768.0
-    }
-  }
 }

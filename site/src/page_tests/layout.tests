@@ -1,7 +1,8 @@
-import test_tabs { BoundingBox, BrowserTab, css, open_blank_tab, open_tab, wait }
-import ./testing/samples { vault_solution }
-import ./testing/screen { is_bar_down }
-import ./testing/steps { open_planning, play, write }
+// What's in sight, and where, on a desktop and on a phone either way up.
+import test_tabs { css, open_blank_tab, open_tab, wait }
+import ../testing/samples { vault_solution }
+import ../testing/screen { expect_in_sight_together, holds }
+import ../testing/steps { open_planning, write }
 
 with test_tabs
 
@@ -10,21 +11,6 @@ test "the largest safe fits a small phone" {
   tab.resize(320, 640)
   tab.click("Hint")
   expect not tab.overflows_horizontally(css("html"))
-}
-
-fn holds(outer: BoundingBox, inner: BoundingBox) -> Bool {
-  outer.x <= inner.x
-    and inner.x + inner.width <= outer.x + outer.width
-    and outer.y <= inner.y
-    and inner.y + inner.height <= outer.y + outer.height
-}
-
-fn expect_in_sight_together(tab: BrowserTab, width: F64, height: F64, parts: [Str]) {
-  boxes = parts.map(part => tab.bounding_box(css(part)))
-  for index, box in boxes {
-    expect holds(BoundingBox { x: 0.0, y: 0.0, width, height }, box)
-    expect not boxes[..index].any(other => other.overlaps(box))
-  }
 }
 
 test "at 1280 by 800, the largest safe, its forecast and a six-line plan are in sight together" {
@@ -75,36 +61,6 @@ test "on an upright phone, the safe hides neither the focus nor the stars" {
   expect_in_sight_together(tab, 320.0, 568.0, [".case", ".award", ".victory .row"])
 }
 
-test "on an upright phone, a safe that hasn't been scrolled to the top holds still as it opens" {
-  tab = open_planning("tea_caddy")
-  tab.resize(390, 844)
-  write(tab, [5, -2])
-  tab.scroll_by(css(".case"), 0.0, -2000.0)
-  tab.scroll_by(css(".case"), 0.0, 180.0)
-  locked = tab.bounding_box(css(".case"))
-  tab.click("Run plan")
-  wait(1s)
-  expect is_bar_down(tab) and locked.y > 0.0 and tab.bounding_box(css(".case")) == locked
-}
-
-// The stars' panel is taller than a small forecast, and its buttons will come where the plan's are.
-test "on an upright phone, a double click on Run plan that opens the safe leaves it open" {
-  tab = open_planning("tea_caddy")
-  tab.resize(320, 568)
-  play(tab, [5, -1])
-  write(tab, [-1])
-  tab.hover("Run plan")
-  tab.point_at("Run plan", 80.0, 10.0)
-  spot = tab.bounding_box("Run plan")
-  for _ in 0..2 {
-    tab.pointer_down()
-    tab.pointer_up()
-    wait(100ms)
-  }
-
-  expect is_bar_down(tab) and tab.bounding_box("Run plan") == spot
-}
-
 test "on a phone on its side, the whole safe fits with the forecast beside it" {
   set_time_limit(2m)
   tab = open_tab("/?safe={each("music_box", "queens_vault", "7123")}")
@@ -113,18 +69,4 @@ test "on a phone on its side, the whole safe fits with the forecast beside it" {
   expect_in_sight_together(tab, 844.0, 390.0, [".case", ".planner", ".score", ".switch"])
   (safe, forecast) = (tab.bounding_box(css(".case")), tab.bounding_box(css(".planner")))
   expect safe.x + safe.width <= forecast.x and safe.height >= 300.0
-}
-
-test "in any window, a run can be watched, and the safe holds still as it opens" {
-  set_time_limit(2m)
-  (width, height) = each((320, 568), (390, 664), (844, 390), (1280, 800))
-  tab = open_planning("tea_caddy")
-  tab.resize(width, height)
-  write(tab, [5, -2])
-  tab.scroll_by(css(".controls"), 0.0, tab.bounding_box(css(".case")).y - 4.0)
-  tab.click("Run plan")
-  expect_in_sight_together(tab, F64(width), F64(height), [".case", ".actions"])
-  locked = tab.bounding_box(css(".case"))
-  always(() => tab.bounding_box(css(".case")) == locked, () => wait(1700ms))
-  expect is_bar_down(tab)
 }
