@@ -32,10 +32,6 @@ test "all 5,000 safes open at par and in no fewer changes, and none can be jamme
   }
 }
 
-test "a serial number always makes the same safe" {
-  expect make(5123) == make(5123) and make(5123) != make(5124)
-}
-
 // People have shared these numbers, and their bests are saved under them. So if a digest differs,
 // mend the code and not the digest. The solver and std's random numbers shape a safe too.
 const digests_as_published = [

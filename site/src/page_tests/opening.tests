@@ -1,7 +1,7 @@
 // The safe holds still as it opens, and then the stars come into sight.
 import test_tabs { css, open_tab, wait }
 import ../attempt { direction_of }
-import ../testing/hand { open_with, spot_in }
+import ../testing/hand { Pointer, mouse_in, open_with, spot_in }
 import ../testing/samples { all_but_last_click, vault_solution }
 import ../testing/screen { expect_in_sight_together, is_bar_down, stars }
 import ../testing/steps { open_planning, play, turn, write }
@@ -17,72 +17,69 @@ test "on a phone, the bar is still in sight when it drops" {
   expect is_bar_down(tab) and tab.bounding_box(css(".beam")).y >= 0.0
 }
 
-// The door has finished swinging 1.4 seconds after the last click.
-test "in any window, the safe holds still while it opens, and then the way on is shown" {
+// Each window, and how far down it's scrolled, where 5000 pixels is to the foot of the page.
+const windows = [
+  (320, 568, 0.0), (390, 664, 0.0), (768, 900, 0.0), (844, 390, 0.0), (900, 400, 0.0),
+  (1280, 800, 0.0), (390, 844, 175.0), (390, 844, 5000.0), (768, 1024, 5000.0), (1280, 600, 5000.0),
+]
+
+// The Tea Caddy's forecast is smaller than the stars' panel, which could push things out of place.
+// The Queen's Vault's is larger, so a scrolled page could be pulled back as it goes.
+test "a safe that's opened by hand holds still, and then the stars and the way on are shown" {
   set_time_limit(2m)
-  (width, height) = each((320, 568), (390, 664), (768, 900), (844, 390), (900, 400), (1280, 800))
-  tab = open_tab("/?safe=tea_caddy")
-  tab.resize(width, height)
-  play(tab, [5, -1])
+  (width, height, scrolled) = windows[each(0..windows.size)]
+  (safe, solution, pointer) = if scrolled == 0.0 {
+    ("tea_caddy", [5, -2][..], Pointer.mouse)
+  } else {
+    ("queens_vault", vault_solution[..], Pointer.finger)
+  }
+
+  hand = open_with(pointer, safe, width: width, height: height)
+  tab = hand.tab
+  play(tab, all_but_last_click(solution))
+  hand.scroll_to(scrolled)
   locked = tab.bounding_box(css(".case"))
   always(
     () => tab.bounding_box(css(".case")) == locked,
     () => {
-      play(tab, [-1])
+      match pointer {
+        :mouse => play(tab, [-1])
+        :finger => hand.tap(spot_in(tab.bounding_box("One click clockwise")))
+      }
+
+      // The door has finished swinging by then.
       wait(1400ms)
     },
   )
 
   expect tab.is_focused(css(".victory"))
   wait(1s)
-  next = tab.bounding_box("Next safe")
-  expect 0.0 <= next.y and next.y + next.height <= F64(height)
+  expect stars(tab) == 3
+  expect_in_sight_together(tab, F64(width), F64(height), [".award", ".victory a"])
 }
 
-test "a scrolled safe holds still as it opens, and then the stars come into sight" {
+// Each window, and whether the safe is scrolled to its top, where a phone pins it.
+const planning_windows = [
+  (320, 568, true), (390, 664, true), (390, 844, false), (844, 390, true), (1280, 800, true),
+]
+
+test "a run can be watched, and the safe holds still as the run opens it" {
   set_time_limit(2m)
-  (width, height, scrolled) =
-    each((390, 844, 175.0), (390, 844, 5000.0), (768, 1024, 5000.0), (1280, 600, 5000.0))
-  hand = open_with(:finger, "queens_vault", width: width, height: height)
-  tab = hand.tab
-  play(tab, all_but_last_click(vault_solution))
-  hand.scroll_to(scrolled)
-  locked = tab.bounding_box(css(".case"))
-  always(
-    () => tab.bounding_box(css(".case")) == locked,
-    () => {
-      hand.tap(spot_in(tab.bounding_box("One click clockwise")))
-      wait(1400ms)
-    },
-  )
-
-  wait(1s)
-  award = tab.bounding_box(css(".award"))
-  expect stars(tab) == 3 and 0.0 <= award.y and award.y + award.height <= F64(height)
-}
-
-test "on an upright phone, a safe that hasn't been scrolled to the top holds still as it opens" {
-  tab = open_planning("tea_caddy")
-  tab.resize(390, 844)
-  write(tab, [5, -2])
-  tab.scroll_by(css(".case"), 0.0, -2000.0)
-  tab.scroll_by(css(".case"), 0.0, 180.0)
-  locked = tab.bounding_box(css(".case"))
-  tab.click("Run plan")
-  wait(1s)
-  expect is_bar_down(tab) and locked.y > 0.0 and tab.bounding_box(css(".case")) == locked
-}
-
-test "in any window, a run can be watched, and the safe holds still as it opens" {
-  set_time_limit(2m)
-  (width, height) = each((320, 568), (390, 664), (844, 390), (1280, 800))
+  (width, height, is_at_top) = planning_windows[each(0..planning_windows.size)]
   tab = open_planning("tea_caddy")
   tab.resize(width, height)
   write(tab, [5, -2])
-  tab.scroll_by(css(".controls"), 0.0, tab.bounding_box(css(".case")).y - 4.0)
+  if is_at_top {
+    tab.scroll_by(css(".controls"), 0.0, tab.bounding_box(css(".case")).y - 4.0)
+  } else {
+    mouse_in(tab).scroll_to(180.0)
+  }
+
+  before = tab.bounding_box(css(".case"))
   tab.click("Run plan")
   expect_in_sight_together(tab, F64(width), F64(height), [".case", ".actions"])
   locked = tab.bounding_box(css(".case"))
+  expect is_at_top or (locked == before and locked.y > 0.0)
   always(() => tab.bounding_box(css(".case")) == locked, () => wait(1700ms))
   expect is_bar_down(tab)
 }

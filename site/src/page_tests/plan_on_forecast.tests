@@ -1,9 +1,6 @@
 // While Planning is on, the forecast looks from the selected line, and a pick is only written down.
 import test_tabs { BrowserTab, css }
-import ../testing/screen {
-  caption, forecast_title, ghost_angles, is_bar_down, log, log_at_rest, notch_angles, plan_readings,
-  planned_turns, refusals, score, selected_line, stars,
-}
+import ../testing/screen { caption, forecast_title, ghost_angles, is_bar_down, log, log_at_rest, notch_angles, plan_readings, planned_turns, refusals, score, selected_line, stars }
 import ../testing/steps { open_planning, pick, point_at_turn, run_to_the_end, write }
 
 with test_tabs

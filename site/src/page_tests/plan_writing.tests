@@ -1,9 +1,6 @@
 // Typing, changing and deleting a plan's lines, and what empties it.
 import test_tabs { BrowserTab, css, open_blank_tab, open_tab, wait }
-import ../testing/screen {
-  is_bar_down, log, notch_angles, pin_angles, plan_readings, planned_turns, refusals, score,
-  selected_line, stars,
-}
+import ../testing/screen { is_bar_down, log, notch_angles, pin_angles, plan_readings, planned_turns, refusals, score, selected_line, stars }
 import ../testing/steps { open_planning, pick, play, press_keys, turn, write }
 
 with test_tabs
