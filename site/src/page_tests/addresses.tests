@@ -1,6 +1,6 @@
 // Which safe an address shows, and where Back leads.
 import test_tabs { BrowserTab, css, open_tab, role }
-import ../testing/screen { is_bar_down, log, score }
+import ../testing/screen { is_bar_down, log, score, stars }
 import ../testing/steps { play }
 import ../words
 import ../workshop
@@ -95,4 +95,14 @@ test "Back finds the first visit's safe after a reload too" {
   expect_locked(tab, "The Tea Caddy")
   tab.back()
   expect_locked(tab, "The Music Box")
+}
+
+test "the last safe leads round to the first with as many wheels, and Back returns to it" {
+  tab = open_tab("/?safe=7999")
+  play(tab, [9, -14, 10, -6, 3])
+  expect stars(tab) == 3
+  tab.click("Next safe")
+  expect_locked(tab, "Safe No. 7000")
+  tab.back()
+  expect_locked(tab, "Safe No. 7999")
 }

@@ -2,8 +2,8 @@
 import test_tabs { css, open_tab, role }
 import ../showpieces { Showpiece }
 import ../solver
-import ../testing/screen { is_bar_down, log, stars }
-import ../testing/steps { play }
+import ../testing/screen { is_bar_down, log, planned_turns, stars }
+import ../testing/steps { play, write }
 
 with test_tabs
 
@@ -47,4 +47,16 @@ test "the whole cabinet can be played through at par, and leads on to the worksh
   }
 
   expect tab.texts(css("h2")) == ["Safe No. 7000"]
+}
+
+test "choosing the safe that's on the bench changes nothing" {
+  tab = open_tab("/?safe=orrery")
+  play(tab, [9])
+  tab.click("Hint")
+  tab.click("Planning")
+  write(tab, [4])
+  tab.click("Cabinet")
+  tab.click(css("a[href$=orrery]"))
+  expect tab.count(role(:dialog)) == 0 and log(tab) == [9] and planned_turns(tab) == [4]
+  expect tab.texts(css(".hint")) == ["Turn 14 clicks clockwise. Par is still within reach."]
 }

@@ -40,6 +40,15 @@ test "a double click on the forecast puts in one line" {
   expect planned_turns(tab) == [7]
 }
 
+test "a double click on the forecast goes by its column, and a slower pair is two presses" {
+  (row, pause, lines) = each((2, 100ms, [7][..]), (0, 500ms, [7, 7][..]))
+  tab = open_planning("writing_case")
+  mouse_in(tab).tap(spot_on_forecast(tab, 7))
+  wait(pause)
+  mouse_in(tab).tap(spot_on_forecast(tab, 7, row: row))
+  expect planned_turns(tab) == lines
+}
+
 test "a double click on Run plan runs it once, at the usual pace" {
   tab = open_planning("orrery")
   write(tab, [-18])

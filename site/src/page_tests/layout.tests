@@ -1,5 +1,5 @@
 // What's in sight, and where, on a desktop and on a phone either way up.
-import test_tabs { css, open_blank_tab, open_tab, wait }
+import test_tabs { BoundingBox, css, open_blank_tab, open_tab, wait }
 import ../testing/samples { vault_solution }
 import ../testing/screen { expect_in_sight_together, holds }
 import ../testing/steps { open_planning, write }
@@ -69,4 +69,29 @@ test "on a phone on its side, the whole safe fits with the forecast beside it" {
   expect_in_sight_together(tab, 844.0, 390.0, [".case", ".planner", ".score", ".switch"])
   (safe, forecast) = (tab.bounding_box(css(".case")), tab.bounding_box(css(".planner")))
   expect safe.x + safe.width <= forecast.x and safe.height >= 300.0
+}
+
+fn is_below(box: BoundingBox, other: BoundingBox) -> Bool { box.y >= other.y + other.height }
+fn is_right_of(box: BoundingBox, other: BoundingBox) -> Bool { box.x >= other.x + other.width }
+
+// Where the safe, the forecast and the plan are in a window of this size.
+fn panels_in(width: Int, height: Int) -> (BoundingBox, BoundingBox, BoundingBox) {
+  tab = open_planning("queens_vault")
+  tab.resize(width, height)
+  boxes = [".case", ".planner", ".notebook"].map(part => tab.bounding_box(css(part)))
+  (boxes[0], boxes[1], boxes[2])
+}
+
+test "an upright phone's layout ends at 544 pixels wide" {
+  (_, narrow_forecast, narrow_plan) = panels_in(543, 900)
+  expect is_below(narrow_plan, narrow_forecast)
+  (_, wide_forecast, wide_plan) = panels_in(544, 900)
+  expect is_below(wide_forecast, wide_plan)
+}
+
+test "the layout of a phone on its side ends at 512 pixels high" {
+  (low_safe, low_forecast, low_plan) = panels_in(900, 511)
+  expect is_below(low_plan, low_forecast) and is_right_of(low_plan, low_safe)
+  (tall_safe, tall_forecast, tall_plan) = panels_in(900, 512)
+  expect is_below(tall_plan, tall_safe) and is_right_of(tall_forecast, tall_safe)
 }

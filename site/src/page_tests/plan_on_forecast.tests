@@ -1,6 +1,10 @@
 // While Planning is on, the forecast looks from the selected line, and a pick is only written down.
 import test_tabs { BrowserTab, css }
-import ../testing/screen { caption, forecast_title, ghost_angles, is_bar_down, log, log_at_rest, notch_angles, plan_readings, planned_turns, refusals, score, selected_line, stars }
+import ../testing/hand { Hand, Pointer, spot_on_forecast }
+import ../testing/screen {
+  caption, forecast_title, ghost_angles, is_bar_down, log, log_at_rest, notch_angles, plan_readings,
+  planned_turns, refusals, score, selected_line, stars,
+}
 import ../testing/steps { open_planning, pick, point_at_turn, run_to_the_end, write }
 
 with test_tabs
@@ -110,4 +114,12 @@ test "the list follows the picks while the forecast holds still, and a 21st is r
   pick(tab, 5)
   expect refusals(tab) == ["A plan can’t have more than 20 lines."]
   expect planned_turns(tab) == lines and lines.size == 20 and log(tab).is_empty()
+}
+
+test "a dot catches a finger from further off than a mouse, and only in its own row" {
+  (pointer, row, written) =
+    each((Pointer.finger, 0, 7), (Pointer.mouse, 0, 8), (Pointer.finger, 1, 8))
+  tab = open_planning("writing_case")
+  Hand { tab, pointer }.tap(spot_on_forecast(tab, 7, row: row).toward(90.0, 11.0))
+  expect planned_turns(tab) == [written]
 }

@@ -92,3 +92,11 @@ test "once a press has been taken away, that pointer turns nothing" {
   tab.pointer_up()
   expect log(tab).size == 1
 }
+
+test "the right button turns nothing, on the forecast or the dial" {
+  tab = open_tab("/?safe=writing_case")
+  point_at_turn(tab, 7)
+  tab.right_click(css(".plot"))
+  tab.right_click(css(".handle"))
+  expect log_at_rest(tab).is_empty()
+}

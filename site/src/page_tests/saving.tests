@@ -1,5 +1,5 @@
 // What the browser keeps, and what happens if it's damaged or refused.
-import test_tabs { css, open_tab }
+import test_tabs { css, open_blank_tab, open_tab }
 import ../solver
 import ../testing/screen { log }
 import ../testing/steps { play }
@@ -64,4 +64,18 @@ test "a safe still opens, and leads on, when the browser can't save" {
   play(tab, [10])
   tab.click("Next safe")
   expect tab.texts(css("h2")) == ["The Tea Caddy"]
+}
+
+test "one damaged best hides them all, and the old text is kept" {
+  damaged = `{"bests":{"tea_caddy":{"changes":1,"stars":4},"music_box":{"changes":0,"stars":3}}}`
+  tab = open_blank_tab()
+  tab.store(:local, "progress", damaged)
+  tab.visit("/?safe=orrery")
+  tab.click("Cabinet")
+  expect tab.texts(css(".total")) == ["0 of 36 stars"]
+  tab.click("Close")
+  play(tab, [23, -2])
+  tab.click("Cabinet")
+  expect tab.texts(css(".total")) == ["3 of 36 stars"]
+  expect tab.stored(:local, "progress.unread") == damaged
 }

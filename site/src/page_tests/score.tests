@@ -1,7 +1,7 @@
 // The count of changes, and the stars that an opening earns.
 import test_tabs { BrowserTab, css, open_tab }
 import ../testing/screen { is_bar_down, log, score, stars }
-import ../testing/steps { play, turn }
+import ../testing/steps { play, press_keys, turn }
 
 with test_tabs
 
@@ -17,6 +17,12 @@ test "the score counts changes of direction, and not clicks or turns" {
 }
 
 fn award(tab: BrowserTab) -> (Int, Text) { (stars(tab), tab.texts(css(".victory p"))[0]) }
+
+test "README.md's example opens the Tea Caddy with three stars" {
+  tab = open_tab("/?safe=tea_caddy")
+  press_keys(tab, "right right right right right left left")
+  expect is_bar_down(tab) and award(tab) == (3, "1 change of direction. It can’t be done in fewer.")
+}
 
 test "par earns three stars, and more changes earn fewer" {
   tab = open_tab("/?safe=tea_caddy")
