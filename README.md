@@ -6,7 +6,7 @@ A puzzle in a web page. One dial drives a branching train of glass wheels, and e
 - **Plan with the forecast.** A dot is a turn that would set a wheel, and a band covers the turns that would leave it still. Point at a turn to preview it, and pick it to make it.
 - **Switch on Planning** to write several turns down, read what each would do, change them and then run them.
 - **A slip is forgiven.** Go back by one click and then carry on, and it costs nothing.
-- **Undo is free,** by the click or by the turn. A hint gives the next turn of a best plan.
+- **Undo is free,** by the click or by the turn. A hint gives the next turn of a best solution.
 - **The cabinet** has twelve safes, and its workshop makes 5,000 more. Each has its own address, such as `?safe=orrery` or `?safe=6042`.
 
 It's written in Stet, whose pages are experimental. It has only been tried in Chromium.
@@ -111,7 +111,7 @@ The compiler also checks that only the dial, its keys, a long turn and a run can
 For all twelve safes and all 5,000 of the workshop's:
 
 - **They're the safes that were first published,** by a digest of every wheel. The gate checks that in native code, and that the page's own JavaScript puts the notches in the same places for five of them.
-- **Par.** The solver's plan is played and opens the safe, and a plain search of every click finds none with fewer changes.
+- **Par.** The solver's solution is played and opens the safe, and a plain search of every click finds none with fewer changes.
 - **None can be jammed.** Each is opened from the state that a long turn leads to, which the proof above shows that any attempt can reach.
 
 By examples and random inputs:
@@ -128,7 +128,7 @@ By examples and random inputs:
 
 Nothing checks the colors, the timing of animations, or how the notes sound. Lamps, gold bands and the weight of a crossed belt are only checked by their classes.
 
-As it runs, the page checks that a best that it reads back has one to three stars, and that the solver has a plan for a safe before the workshop hands it over.
+As it runs, the page checks that a best that it reads back has one to three stars, and that the solver has a solution for a safe before the workshop hands it over.
 
 ## The code
 It's all in site/src.
@@ -141,8 +141,6 @@ It's all in site/src.
 | safe, showpieces, workshop, choice, progress | The safes, and what's been won |
 | layout, outlines, grip, words, music | Geometry, dragging, wording and notes, as plain functions |
 | game, keys, presses, scrolling, sound | The page's state |
-| app, case, clockwork, dial, bench, planner, notebook, victory, cabinet, treasures, help | The views, each with its own style sheet. The forecast is planner, and the plan is notebook |
-
-Any new link in the page has to call `game.mark_place()`.
+| app, case, clockwork, dial, bench, forecast_panel, plan_panel, victory, cabinet, treasures, help | The views, each with its own style sheet |
 
 It uses Stet's look, icons, dialogs, toasts and shortcuts. It leaves out extra/undo, because the log of turns already is the history, and its claims cover undoing. It leaves out extra/gestures and extra/zoomable, because they pan and zoom, and a dial has to be turned. The plan is a plain list: extra/data_table sorts and filters, where a plan's order is its meaning, and extra/sortable moves rows, where lines are only put in and deleted.

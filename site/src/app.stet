@@ -1,17 +1,20 @@
 // The page's frame: the safe on one side, and the bench on the other.
 import browser
 import icons { Icon }
+import router
 import site
 import widgets/toasts
 import ./bench { Briefing, Score, Tools, TurnLog }
+import ./bests
 import ./cabinet { Cabinet }
 import ./case { Case }
 import ./dial
+import ./forecast_panel { ForecastPanel }
 import ./game
 import ./help { Help }
 import ./keys
-import ./notebook { Notebook, PlanningSwitch }
-import ./planner { Planner }
+import ./navigation
+import ./plan_panel { PlanPanel, PlanningSwitch }
 import ./presses
 import ./scrolling
 import ./sound
@@ -20,9 +23,12 @@ import ./victory { Victory }
 // Only the dial, its keys, a long turn and a run can sound a note or save a best. So writing a plan
 // can't, unless it starts one of those.
 claim never uses sound.play except [game.advance]
-claim never uses game.record_opening except [game.advance]
+claim never uses bests.record except [game.advance]
 claim never uses game.advance except [game.turn, game.wind, game.run_plan]
 claim never uses game.turn except [dial.DialControls, keys.press]
+
+// Code can't move to another safe except by `go_to`, which leaves this one for Back to find.
+claim never uses router.push except [navigation.go_to]
 
 const config = site.Config { base: "./" }
 
@@ -34,13 +40,13 @@ view Page() {
       <Briefing class="heading"/>
       <PlanningSwitch class="mode"/>
       <div class="stage"><Case key={game.choice.code()}/></div>
-      if game.is_planning { <Notebook class="plan" key={game.choice.code()}/> }
+      if game.is_planning { <PlanPanel class="plan" key={game.choice.code()}/> }
       <div class="bench">
         <Score/>
         if game.is_open {
           <Victory/>
         } else {
-          <Planner/>
+          <ForecastPanel/>
           <Tools/>
         }
         <TurnLog/>

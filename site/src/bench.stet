@@ -1,5 +1,6 @@
 // What goes beside the safe: its name, the score, the log of turns and the tools.
 import icons { Icon }
+import ./address
 import ./game
 import ./words
 
@@ -8,7 +9,7 @@ pub view Briefing(...hgroup) {
     <p class="eyebrow">{game.choice.shelf()}</p>
     <h2>{game.choice.title()}</h2>
     <p class="lesson">{game.choice.lesson()}</p>
-    if game.is_address_unknown {
+    if address.is_unknown {
       <p class="warning" role="alert">"There’s no safe at that address, so here’s another."</p>
     }
   </hgroup>

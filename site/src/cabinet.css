@@ -7,9 +7,9 @@ p { margin: 0; color: var(--mist) }
 
 .shelves { display: grid; grid-template-columns: repeat(auto-fill, minmax(min(8.75rem, 45%), 1fr)); gap: 0.6rem; margin: 1rem 0 1.25rem; padding: 0; list-style: none }
 li { display: grid; margin: 0 }
-a { display: grid; gap: 0.2rem; justify-items: center; padding: 0.7rem 0.3rem; border: 1px solid var(--hairline); border-radius: 12px; background: linear-gradient(150deg, #8fd8ff17, #9d8fff0a); color: inherit; text-align: center; text-decoration: none }
-a:hover { background: #a9dcff24 }
-a[aria-current] { border-color: var(--gold) }
+.shelf { display: grid; gap: 0.2rem; justify-items: center; padding: 0.7rem 0.3rem; border: 1px solid var(--hairline); border-radius: 12px; background: linear-gradient(150deg, #8fd8ff17, #9d8fff0a); color: inherit; text-align: center; text-decoration: none }
+.shelf:hover { background: #a9dcff24 }
+.shelf[aria-current] { border-color: var(--gold) }
 strong { font: 1rem var(--font-heading) }
 small { color: var(--mist) }
 

@@ -1,24 +1,24 @@
 // The cabinet, where the player sees what they've won and chooses a safe.
 import icons { Icon }
-import router
 import widgets/dialog
+import ./bests
 import ./choice { Choice }
 import ./game
+import ./navigation { SafeLink }
 import ./showpieces { Showpiece }
 import ./treasures { StarRow }
 import ./workshop { WheelCount }
 
 pub view Cabinet(on.close) {
   fn order(wheel_count: WheelCount) {
-    game.mark_place()
-    router.push("?safe={workshop.serial_for(wheel_count, Random.below(workshop.lots))}")
+    navigation.go_to(:numbered(workshop.serial_for(wheel_count, Random.below(workshop.lots))))
     on.close()
   }
 
   <dialog.Dialog class="cabinet" aria-label="The cabinet" on.close={on.close()}>
     <header>
       <h2>"The cabinet"</h2>
-      <p class="total">"{game.progress.cabinet_stars()} of {3 * Showpiece.all.size} stars"</p>
+      <p class="total">"{bests.progress.cabinet_stars()} of {3 * Showpiece.all.size} stars"</p>
       <button class="ghost icon" aria-label="Close" on.click={on.close()}>
         <Icon name={icons.x}/>
       </button>
@@ -38,17 +38,15 @@ pub view Cabinet(on.close) {
 
 view Shelf(showpiece: Showpiece, on.choose) {
   choice = Choice.showpiece(showpiece)
-  best = game.progress.bests.get(choice.code())
+  best = bests.progress.bests.get(choice.code())
 
   <li>
-    <a
-      href="?safe={choice.code()}"
+    <SafeLink
+      to={choice}
+      class="shelf"
       class.opened={best is not none}
       aria-current={if choice == game.choice { "page" }}
-      on.click={
-        game.mark_place()
-        on.choose()
-      }
+      on.click={on.choose()}
     >
       <span class="exhibit"><Icon name={treasures.drawing(choice)}/></span>
       <strong>{showpiece.title}</strong>
@@ -60,6 +58,6 @@ view Shelf(showpiece: Showpiece, on.choose) {
           {showpiece.safe().train.wheels.size.with_noun("wheel", "wheels")}
         }
       </small>
-    </a>
+    </SafeLink>
   </li>
 }

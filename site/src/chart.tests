@@ -17,11 +17,11 @@ test "a pointer means the column under it, unless a landing in its own row is ne
 }
 
 fn expect_best_plan_on_chart(train: Train) {
-  plan = solver.solve(train) else panic("the safe has no plan")
-  expect plan.turns.all(clicks => clicks.abs() <= Chart(train).span)
+  solution = solver.solve(train) else panic("the safe has no solution")
+  expect solution.turns.all(clicks => clicks.abs() <= Chart(train).span)
 }
 
-test "a best plan fits on the chart" (serial: Serial, showpiece: Showpiece) {
+test "a best solution fits on the chart" (serial: Serial, showpiece: Showpiece) {
   expect_best_plan_on_chart(showpiece.safe().train)
   expect_best_plan_on_chart(workshop.make(serial).train)
 }

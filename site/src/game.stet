@@ -1,16 +1,15 @@
 // The safe that's on the bench, and everything that the player can do to it.
-import router
-import storage
 import widgets/toasts
+import ./address
 import ./attempt { Attempt, Direction, direction_of }
+import ./bests
 import ./choice { Choice }
 import ./hints { Hint, hint_for }
 import ./music
 import ./plan { Clicks, Plan, Refusal }
 import ./readings
-import ./progress { Best, Progress, stars_for }
+import ./progress { Best, stars_for }
 import ./safe { Safe }
-import ./showpieces { Showpiece }
 import ./solver
 import ./sound
 import ./words
@@ -18,11 +17,7 @@ import ./words
 const click_time = 65ms
 const settling_time = 250ms
 
-live saved = storage.slot("progress", Progress {})
-pub live progress = @saved.value
-live address = router.query("safe")
-
-pub var choice = requested()
+pub var choice = address.requested()
 live as_made = @choice.safe()
 pub var attempt = Attempt(@as_made.train)
 pub var hint: Hint? = none
@@ -39,24 +34,8 @@ pub live stages = readings.rehearse(@attempt, @plan.lines)
 
 tested claim not @is_open or @plan.lines.is_empty()
 
-pub live is_address_unknown = @address is some(code) and Choice.parse(code) is none
-
-fn requested() -> Choice {
-  Choice.parse(@address else "")
-    else :showpiece(@progress.first_unopened() else Showpiece.music_box)
-}
-
-// An address that names no safe means another one once this is opened. So before any move to
-// another safe, this one's name goes in the history, for Back to find.
-pub fn mark_place() {
-  if Choice.parse(@address else "") is none { router.replace("?safe={@choice.code()}") }
-}
-
-task follow_address {
-  restart on @address
-
-  if requested() == @choice { return }
-  @choice = requested()
+pub fn change_safe(choice: Choice) {
+  @choice = choice
   @plan = Plan()
   start_over()
 }
@@ -89,14 +68,8 @@ fn advance(clicks: Int) {
   @hint = @hint?.after(clicks)
   if @is_open {
     @plan = Plan()
-    record_opening()
+    bests.record(@choice, Best { changes: @attempt.changes(), stars: @stars })
   }
-}
-
-fn record_opening() {
-  code = @choice.code()
-  opening = Best { changes: @attempt.changes(), stars: @stars }
-  @saved.change(it => it.record(code, opening))
 }
 
 // Plays out a long turn, slowly enough to watch.

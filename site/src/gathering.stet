@@ -60,7 +60,7 @@ proof fn gathers(
 }
 
 // Take any attempt, and turn its dial clockwise to `goal`, by more than all the slack together. The
-// wheels are then just as if that had been the only turn. The tests find a plan from there.
+// wheels are then just as if that had been the only turn. The tests find a solution from there.
 pub proof fn a_long_turn_forgets_the_past(
   attempt: Attempt,
   goal: Int,

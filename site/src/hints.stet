@@ -1,4 +1,4 @@
-// A hint is the next turn of a best plan. It counts down as the player follows it.
+// A hint is the next turn of a best solution. It counts down as the player follows it.
 import ./attempt { Attempt }
 import ./solver
 
@@ -6,11 +6,14 @@ import ./solver
 pub data Hint { clicks: Int, best_total: Int }
 
 pub fn hint_for(attempt: Attempt) -> Hint? {
-  // A slip can be taken back for nothing, so the best plan is the one from before it.
+  // A slip can be taken back for nothing, so the best solution is the one from before it.
   slipped = attempt.slip()?.step else 0
   steady = attempt.turned(-slipped)
-  plan = try solver.solve(steady.train, heading: steady.heading())
-  Hint { clicks: (try plan.turns.first()) - slipped, best_total: steady.changes() + plan.changes }
+  solution = try solver.solve(steady.train, heading: steady.heading())
+  Hint {
+    clicks: (try solution.turns.first()) - slipped,
+    best_total: steady.changes() + solution.changes,
+  }
 }
 
 // What's left of the hint after a turn. That's none once it's been followed, overshot or ignored.

@@ -1,27 +1,27 @@
 // Finds a way to open a safe with the fewest changes of direction. It sets par, and gives hints.
 //
-// A turn that swings past the start of the one before it wipes that one out, so a best plan can
+// A turn that swings past the start of the one before it wipes that one out, so a best solution can
 // always be made of swings that shrink after the first. A wheel that one of those leaves still is
 // then out of reach for good, and has to be aligned already. That leaves very little to search.
 import ./attempt { Direction, direction_of }
 import ./forecast
 import ./train { Train }
 
-pub data Plan { turns: List<Int>, changes: Int }
+pub data Solution { turns: List<Int>, changes: Int }
 
 // `heading` is the way that the dial last went, since carrying on that way is free.
-pub fn solve(train: Train, heading: Direction? = none) -> Plan? {
-  if train.is_aligned() { return Plan { turns: [], changes: 0 } }
+pub fn solve(train: Train, heading: Direction? = none) -> Solution? {
+  if train.is_aligned() { return Solution { turns: [], changes: 0 } }
 
-  var plans = List<Plan>()
+  var solutions = List<Solution>()
   for opening in Direction.all {
     turns = search(train, opening) else continue
     is_a_change = heading is not none and heading != opening
-    plans.push(Plan { changes: turns.size - (if is_a_change { 0 } else { 1 }), turns })
+    solutions.push(Solution { changes: turns.size - (if is_a_change { 0 } else { 1 }), turns })
   }
 
   // Preferring fewer turns means that hints, followed one after another, always come to an end.
-  plans.min_by(plan => (plan.changes, plan.turns.size, plan.turns[0].abs()))
+  solutions.min_by(solution => (solution.changes, solution.turns.size, solution.turns[0].abs()))
 }
 
 data Route { train: Train, turns: List<Int> }

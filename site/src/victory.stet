@@ -1,8 +1,9 @@
 // What takes the forecast's place once the safe is open.
 import browser
 import icons { Icon }
+import ./forecast_panel
 import ./game
-import ./planner
+import ./navigation { SafeLink }
 import ./treasures { StarRow }
 import ./words
 
@@ -25,7 +26,7 @@ pub view Victory() {
     class="victory"
     class.planning={game.is_planning}
     class.opening={@is_opening}
-    style.--forecast-height="{planner.last_height}px"
+    style.--forecast-height="{forecast_panel.last_height}px"
     aria-labelledby="victory-title"
     tabindex="-1"
     on.mount={await present(element)}
@@ -35,13 +36,9 @@ pub view Victory() {
     <p>{words.verdict(game.attempt.changes(), game.par, game.was_hinted)}</p>
     <div class="row">
       <button on.click={game.start_over()}>"Play again"</button>
-      <a
-        class="button primary"
-        href="?safe={game.choice.next().code()}"
-        on.click={game.mark_place()}
-      >
+      <SafeLink to={game.choice.next()} class="button primary">
         "Next safe"<Icon name={icons.arrow_right}/>
-      </a>
+      </SafeLink>
     </div>
   </section>
 }

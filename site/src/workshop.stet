@@ -75,6 +75,6 @@ fn swing(edit rng: Rng, start: Train, count: Int) -> Train {
 
 fn is_worth_opening(train: Train) -> Bool {
   if train.wheels.any(wheel => wheel.is_aligned()) { return false }
-  plan = solver.solve(train) else return false
-  plan.changes >= (train.wheels.size + 1) / 2 and plan.turns[0].abs() <= longest_opening
+  solution = solver.solve(train) else return false
+  solution.changes >= (train.wheels.size + 1) / 2 and solution.turns[0].abs() <= longest_opening
 }

@@ -40,8 +40,8 @@ test "the whole cabinet can be played through at par, and leads on to the worksh
   tab = open_tab("/")
   for showpiece in Showpiece.all {
     expect tab.texts(css("h2"))[0] == showpiece.title and not is_bar_down(tab)
-    plan = solver.solve(showpiece.safe().train) else panic("the safe has no plan")
-    play(tab, plan.turns)
+    solution = solver.solve(showpiece.safe().train) else panic("the safe has no solution")
+    play(tab, solution.turns)
     expect is_bar_down(tab) and stars(tab) == 3
     tab.click("Next safe")
   }

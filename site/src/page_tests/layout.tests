@@ -19,7 +19,9 @@ test "at 1280 by 800, the largest safe, its forecast and a six-line plan are in 
   tab.visit("/?safe=queens_vault")
   tab.click("Planning")
   write(tab, vault_solution)
-  expect_in_sight_together(tab, 1280.0, 800.0, [".case", ".planner", ".notebook", ".switch"])
+  expect_in_sight_together(tab, 1280.0, 800.0, [
+    ".case", ".forecast-panel", ".plan-panel", ".switch",
+  ])
   list = tab.bounding_box(css(".lines"))
   expect tab.bounding_boxes(css(".lines li")).count(line => holds(list, line)) == 6
 }
@@ -40,10 +42,11 @@ test "on an upright phone, the safe and its forecast are in sight together, with
   (width, height) = each((390, 844), (390, 664), (320, 568))
   tab = open_planning(each("queens_vault", "tea_caddy"))
   tab.resize(width, height)
-  forecast = tab.bounding_box(css(".planner"))
+  forecast = tab.bounding_box(css(".forecast-panel"))
   tab.scroll_by(css(".lesson"), 0.0, (forecast.y + forecast.height - F64(height)).ceil())
-  expect_in_sight_together(tab, F64(width), F64(height), [".case", ".planner"])
-  tops = [".case", ".planner", ".notebook", ".tools"].map(part => tab.bounding_box(css(part)).y)
+  expect_in_sight_together(tab, F64(width), F64(height), [".case", ".forecast-panel"])
+  tops =
+    [".case", ".forecast-panel", ".plan-panel", ".tools"].map(part => tab.bounding_box(css(part)).y)
   expect tops == tops.sorted() and not tab.overflows_horizontally(css("html"))
 }
 
@@ -55,7 +58,7 @@ test "on an upright phone, the safe hides neither the focus nor the stars" {
   tab.focus("Run plan")
   tab.scroll_by(css(".case"), 0.0, 2000.0)
   tab.press("shift+tab")
-  expect_in_sight_together(tab, 320.0, 568.0, [".case", ".notebook :focus"])
+  expect_in_sight_together(tab, 320.0, 568.0, [".case", ".plan-panel :focus"])
   tab.click("Run plan")
   wait(3s)
   expect_in_sight_together(tab, 320.0, 568.0, [".case", ".award", ".victory .row"])
@@ -66,8 +69,8 @@ test "on a phone on its side, the whole safe fits with the forecast beside it" {
   tab = open_tab("/?safe={each("music_box", "queens_vault", "7123")}")
   tab.resize(844, 390)
   if each(false, true) { tab.click("Planning") }
-  expect_in_sight_together(tab, 844.0, 390.0, [".case", ".planner", ".score", ".switch"])
-  (safe, forecast) = (tab.bounding_box(css(".case")), tab.bounding_box(css(".planner")))
+  expect_in_sight_together(tab, 844.0, 390.0, [".case", ".forecast-panel", ".score", ".switch"])
+  (safe, forecast) = (tab.bounding_box(css(".case")), tab.bounding_box(css(".forecast-panel")))
   expect safe.x + safe.width <= forecast.x and safe.height >= 300.0
 }
 
@@ -78,7 +81,7 @@ fn is_right_of(box: BoundingBox, other: BoundingBox) -> Bool { box.x >= other.x 
 fn panels_in(width: Int, height: Int) -> (BoundingBox, BoundingBox, BoundingBox) {
   tab = open_planning("queens_vault")
   tab.resize(width, height)
-  boxes = [".case", ".planner", ".notebook"].map(part => tab.bounding_box(css(part)))
+  boxes = [".case", ".forecast-panel", ".plan-panel"].map(part => tab.bounding_box(css(part)))
   (boxes[0], boxes[1], boxes[2])
 }
 

@@ -1,6 +1,9 @@
 // Revise moves the log into the plan.
 import test_tabs { css }
-import ../testing/screen { log, notch_angles, pin_angles, plan_readings, planned_turns, refusals, score, selected_line, stars }
+import ../testing/screen {
+  log, notch_angles, pin_angles, plan_readings, planned_turns, refusals, score, selected_line,
+  stars,
+}
 import ../testing/steps { open_planning, play, run_to_the_end, write }
 
 with test_tabs

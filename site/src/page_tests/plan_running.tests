@@ -1,7 +1,10 @@
 // Run plan does what the plan said.
 import test_tabs { css, wait }
 import ../testing/samples { vault_solution }
-import ../testing/screen { forecast_title, ghost_angles, log, log_at_rest, notch_angles, plan_readings, planned_turns, score, stars }
+import ../testing/screen {
+  forecast_title, ghost_angles, log, log_at_rest, notch_angles, plan_readings, planned_turns, score,
+  stars,
+}
 import ../testing/steps { open_planning, run_to_the_end, write }
 
 with test_tabs

@@ -1,6 +1,9 @@
 // Typing, changing and deleting a plan's lines, and what empties it.
 import test_tabs { BrowserTab, css, open_blank_tab, open_tab, wait }
-import ../testing/screen { is_bar_down, log, notch_angles, pin_angles, plan_readings, planned_turns, refusals, score, selected_line, stars }
+import ../testing/screen {
+  is_bar_down, log, notch_angles, pin_angles, plan_readings, planned_turns, refusals, score,
+  selected_line, stars,
+}
 import ../testing/steps { open_planning, pick, play, press_keys, turn, write }
 
 with test_tabs
@@ -9,11 +12,11 @@ const bad_number = "A line needs a whole number of clicks, from 1 to 99."
 
 test "planning is off at first, and switching it off keeps the lines" {
   tab = open_tab("/")
-  expect not tab.is_checked("Planning") and tab.count(css(".notebook")) == 0
+  expect not tab.is_checked("Planning") and tab.count(css(".plan-panel")) == 0
   tab.click("Planning")
   write(tab, [3, -4])
   tab.click("Planning")
-  expect tab.count(css(".notebook")) == 0
+  expect tab.count(css(".plan-panel")) == 0
   tab.click("Planning")
   expect planned_turns(tab) == [3, -4]
 }

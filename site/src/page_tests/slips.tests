@@ -1,6 +1,8 @@
 // How a slip of one click is forgiven on the page.
 import test_tabs { BrowserTab, css, open_tab, wait }
-import ../testing/screen { caption, is_bar_down, log, notch_angles, pin_angles, plan_readings, planned_turns, score, stars }
+import ../testing/screen {
+  caption, is_bar_down, log, notch_angles, pin_angles, plan_readings, planned_turns, score, stars,
+}
 import ../testing/steps { open_planning, pick, play, point_at_turn, turn, write }
 
 with test_tabs

@@ -19,13 +19,13 @@ pub fn expect_well_made(safe: Safe) {
   }
 }
 
-// Plays the solver's plan as a player would, and returns the changes of direction that it took.
+// Plays the solver's solution as a player would, and returns the changes of direction that it took.
 pub fn changes_to_open(train: Train) -> Int {
-  plan = solver.solve(train) else panic("the safe has no plan")
+  solution = solver.solve(train) else panic("the safe has no solution")
   var attempt = Attempt(train)
-  for clicks in plan.turns { attempt.turn(clicks) }
-  expect attempt.is_open() and attempt.changes() == plan.changes
-  plan.changes
+  for clicks in solution.turns { attempt.turn(clicks) }
+  expect attempt.is_open() and attempt.changes() == solution.changes
+  solution.changes
 }
 
 // gathering.stet proves that any attempt can be brought to this state, by turning the dial back

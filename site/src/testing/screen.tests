@@ -73,7 +73,7 @@ pub fn refusals(tab: BrowserTab) -> List<Text> {
 
 pub fn caption(tab: BrowserTab) -> Text { tab.texts(css(".caption"))[0] }
 
-pub fn forecast_title(tab: BrowserTab) -> Text { tab.texts(css(".planner h3"))[0] }
+pub fn forecast_title(tab: BrowserTab) -> Text { tab.texts(css(".forecast-panel h3"))[0] }
 
 // The angle of each ghost notch, in degrees from 0 to 359.
 pub fn ghost_angles(tab: BrowserTab) -> List<Int> {

@@ -27,10 +27,10 @@ pub fn turn(tab: BrowserTab, clicks: Int) {
 // Types in a line for each turn, after the selected one.
 pub fn write(tab: BrowserTab, turns: [Int]) {
   for clicks in turns {
-    direction = css(".notebook form .direction")
+    direction = css(".plan-panel form .direction")
     if tab.name_of(direction).ends_with(" clockwise") != (clicks > 0) { tab.click(direction) }
     tab.type("Clicks of new line", "{clicks.abs()}")
-    tab.click(css(".notebook .add"))
+    tab.click(css(".plan-panel .add"))
   }
 }
 

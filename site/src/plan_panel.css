@@ -2,14 +2,14 @@
 .switch:has(:checked) { color: var(--blueprint) }
 .switch input:checked { background-color: var(--blueprint) }
 
-.notebook { container-type: inline-size; padding: 0.5rem; border: 1px solid var(--hairline); border-radius: 14px; background: #060c1c99; font-size: 0.88rem }
-button, .notebook input { height: var(--plan-row); min-height: 0; padding: 0 0.55rem; border-radius: 7px; touch-action: manipulation }
+.plan-panel { container-type: inline-size; padding: 0.5rem; border: 1px solid var(--hairline); border-radius: 14px; background: #060c1c99; font-size: 0.88rem }
+button, .plan-panel input { height: var(--plan-row); min-height: 0; padding: 0 0.55rem; border-radius: 7px; touch-action: manipulation }
 button { gap: 0.35rem; font-size: inherit }
-.notebook input { width: 2.75rem; padding: 0; background: var(--night); text-align: center; font-variant-numeric: tabular-nums }
+.plan-panel input { width: 2.75rem; padding: 0; background: var(--night); text-align: center; font-variant-numeric: tabular-nums }
 
 .controls { display: flex; flex-flow: row wrap; gap: 0.4rem 0.75rem; justify-content: space-between; min-width: 0; margin: 0 0 0.4rem; padding: 0; border: 0 }
 form, .actions { display: flex; flex-flow: row wrap; gap: 0.35rem; margin: 0 }
-.notebook form input { width: 3.75rem }
+.plan-panel form input { width: 3.75rem }
 .add { min-width: 6.25rem }
 
 /* Its height is fixed, so that nothing moves from under the pointer as lines come and go. Part
@@ -50,6 +50,6 @@ em, .changes { color: var(--mist) }
   li { gap: 0.25rem }
   .line-number, .delete { width: 1.9rem }
   .line-number { border-radius: 7px }
-  .notebook li input { width: 2.4rem }
+  .plan-panel li input { width: 2.4rem }
   .reading { flex-direction: column; padding-inline: 0.2rem 0; align-items: start; justify-content: center; font-size: 0.82rem; line-height: 1.25 }
 }

@@ -26,7 +26,7 @@ fn aim(event: PointerEvent) {
   game.aim_at(@chart.turn_at(event.x / event.width, event.y / event.height, snap))
 }
 
-pub view Planner() {
+pub view ForecastPanel() {
   // The last pointer to go down on the chart. It alone aims, and letting it go makes the turn.
   var pressed_by: Int? = none
 
@@ -69,7 +69,7 @@ pub view Planner() {
   }
 
   <section
-    class="planner"
+    class="forecast-panel"
     class.planning={game.is_planning}
     class.ahead={game.forecast_line > 0}
     class.finished={game.viewpoint.is_open()}

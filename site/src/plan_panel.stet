@@ -20,8 +20,8 @@ pub view PlanningSwitch(...label) {
 }
 
 // This stays when the safe opens, since the page has to hold still then.
-pub view Notebook(...section) {
-  <section class="notebook" aria-label="Plan" ...>
+pub view PlanPanel(...section) {
+  <section class="plan-panel" aria-label="Plan" ...>
     <fieldset class="controls" disabled={game.is_open}>
       <NewLine/>
       <Actions/>

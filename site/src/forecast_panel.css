@@ -1,4 +1,4 @@
-.planner { container-type: inline-size; padding: 0.6rem 0.6rem 0.5rem 1.9rem; border: 1px solid var(--hairline); border-radius: 14px; background: #060c1c99; direction: ltr; user-select: none }
+.forecast-panel { container-type: inline-size; padding: 0.6rem 0.6rem 0.5rem 1.9rem; border: 1px solid var(--hairline); border-radius: 14px; background: #060c1c99; direction: ltr; user-select: none }
 .ways { display: grid; grid-template-columns: 1fr auto 1fr; align-items: baseline; margin-bottom: 0.3rem; color: var(--mist); font-size: 0.75rem }
 .ways :last-child { text-align: end }
 h3 { color: var(--gold-light); font-size: 1.05rem }
@@ -44,7 +44,7 @@ circle { fill: var(--tint) }
 }
 
 @media (orientation: landscape) and (width >= 34rem) and (height < 32rem) {
-  .planner { padding-block: 0.4rem 0.2rem }
+  .forecast-panel { padding-block: 0.4rem 0.2rem }
   .lane { height: clamp(1.1rem, (100svh - 15rem) / 7, 1.55rem) }
   .caption { margin-top: 0 }
 }
