@@ -15,16 +15,18 @@ import ./help { Help }
 import ./keys
 import ./navigation
 import ./plan_panel { PlanPanel, PlanningSwitch }
+import ./planning
 import ./presses
 import ./scrolling
 import ./sound
 import ./victory { Victory }
+import ./winding
 
 // Only the dial, its keys, a long turn and a run can sound a note or save a best. So writing a plan
 // can't, unless it starts one of those.
 claim never uses sound.play except [game.advance]
 claim never uses bests.record except [game.advance]
-claim never uses game.advance except [game.turn, game.wind, game.run_plan]
+claim never uses game.advance except [game.turn, winding.wind]
 claim never uses game.turn except [dial.DialControls, keys.press]
 
 // Code can't move to another safe except by `go_to`, which leaves this one for Back to find.
@@ -36,11 +38,11 @@ view Page() {
   <div class="page" on.mount={presses.catch_strays(element)} on.keydown={keys.press(event)}>
     <title>"{game.choice.title()} · The Glass Clockwork Safe"</title>
     <TopBar/>
-    <main class.planning={game.is_planning} on.mount={scrolling.watch(element)}>
+    <main class.planning={planning.is_on} on.mount={scrolling.watch(element)}>
       <Briefing class="heading"/>
       <PlanningSwitch class="mode"/>
       <div class="stage"><Case key={game.choice.code()}/></div>
-      if game.is_planning { <PlanPanel class="plan" key={game.choice.code()}/> }
+      if planning.is_on { <PlanPanel class="plan" key={game.choice.code()}/> }
       <div class="bench">
         <Score/>
         if game.is_open {
@@ -52,7 +54,7 @@ view Page() {
         <TurnLog/>
       </div>
     </main>
-    <toasts.ToastList on.click={game.catch_dial()}/>
+    <toasts.ToastList on.click={winding.catch_dial()}/>
   </div>
 }
 
@@ -61,7 +63,7 @@ view TopBar() {
   var shows_help = false
 
   // A press of any button up here stops a long turn.
-  <header on.click={game.catch_dial()}>
+  <header on.click={winding.catch_dial()}>
     <h1>"The Glass Clockwork Safe"</h1>
     <button class="ghost" aria-label="Cabinet" on.click={@shows_cabinet = true}>
       <Icon name={icons.layout_grid}/><span class="wide-only">"Cabinet"</span>

@@ -1,5 +1,6 @@
 // Draws the glass case, with the clockwork inside it and the dial on its face.
 import icons { Icon }
+import ./aiming
 import ./clockwork { Clockwork, Ghosts }
 import ./dial { DialControls }
 import ./game
@@ -16,7 +17,7 @@ pub view Case() {
       <Paints/>
       <Pane width={width}/>
       <Clockwork safe={game.safe} dial_position={game.dial_position} is_open={game.is_open}/>
-      if game.ghost is some(after) { <Ghosts safe={Safe { ..game.safe, train: after.train }}/> }
+      if aiming.ghost is some(after) { <Ghosts safe={Safe { ..game.safe, train: after.train }}/> }
       <g transform="translate({hub.x} {hub.y})">
         if game.is_open { <Treasure/> }
         <g class="door" class.swung={game.is_open}><DialFace position={game.dial_position}/></g>

@@ -5,6 +5,7 @@ import ./attempt { Direction }
 import ./game
 import ./grip { Grip }
 import ./layout { Point }
+import ./winding
 
 // Where the dial's center is in the window.
 fn center_of(event: PointerEvent) -> Point {
@@ -31,7 +32,7 @@ pub view DialControls() {
 
   fn take_hold(event: PointerEvent) {
     if event.button != 0 or @grip is not none { return }
-    game.catch_dial()
+    winding.catch_dial()
     @center = center_of(event)
     @grip = Grip(event.id, hand_at(event, @center))
   }

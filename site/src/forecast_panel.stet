@@ -1,16 +1,19 @@
 // Draws the forecast chart, on which a long turn can be tried out, and then made or planned.
 import browser
+import ./aiming
 import ./chart { Chart, Row }
 import ./game
+import ./planning
 import ./presses { double_click_reach, double_click_time }
 import ./scrolling
+import ./winding
 import ./words
 
 // How near a landing has to be to catch the pointer, in pixels.
 const mouse_snap = 6.0
 const finger_snap = 14.0
 
-live chart = Chart(game.viewpoint.train)
+live chart = Chart(aiming.viewpoint.train)
 
 // How tall the forecast was when it was last drawn, in pixels.
 pub var last_height = 0.0
@@ -21,9 +24,9 @@ fn measure(forecast: HTMLElement) {
 
 fn aim(event: PointerEvent) {
   is_inside = 0.0 <= event.x <= event.width and 0.0 <= event.y <= event.height
-  if not is_inside { return game.aim_at(none) }
+  if not is_inside { return aiming.clear() }
   snap = (if event.touch { finger_snap } else { mouse_snap }) / event.width
-  game.aim_at(@chart.turn_at(event.x / event.width, event.y / event.height, snap))
+  aiming.aim_at(@chart.turn_at(event.x / event.width, event.y / event.height, snap))
 }
 
 pub view ForecastPanel() {
@@ -48,8 +51,8 @@ pub view ForecastPanel() {
     if @just_picked_x is some(x) and (event.x - x).abs() <= double_click_reach { return }
 
     // The chart is still sliding, so this press can't have been aimed at a turn.
-    if game.is_winding {
-      game.catch_dial()
+    if winding.is_under_way {
+      winding.catch_dial()
       return allow_for_double_click(event.x)
     }
 
@@ -63,18 +66,18 @@ pub view ForecastPanel() {
   fn release(event: PointerEvent) {
     if @pressed_by != event.id { return }
     @pressed_by = none
-    clicks = game.aim else return
-    game.pick(clicks)
+    clicks = aiming.aim else return
+    aiming.pick(clicks)
     allow_for_double_click(event.x)
   }
 
   <section
     class="forecast-panel"
-    class.planning={game.is_planning}
-    class.ahead={game.forecast_line > 0}
-    class.finished={game.viewpoint.is_open()}
+    class.planning={planning.is_on}
+    class.ahead={aiming.from_line > 0}
+    class.finished={aiming.viewpoint.is_open()}
     aria-label={
-      if game.forecast_line > 0 { "Forecast after line {game.forecast_line}" } else { "Forecast" }
+      if aiming.from_line > 0 { "Forecast after line {aiming.from_line}" } else { "Forecast" }
     }
     on.mount={measure(element)}
   >
@@ -86,10 +89,10 @@ pub view ForecastPanel() {
       on.pointerdown={press(event)}
       on.pointermove={if may_aim(event) { aim(event) }}
       on.pointerup={release(event)}
-      on.pointerleave={if may_aim(event) { game.aim_at(none) }}
+      on.pointerleave={if may_aim(event) { aiming.clear() }}
       on.pointercancel={
         @pressed_by = none
-        game.aim_at(none)
+        aiming.clear()
       }
       on.lostpointercapture={if @pressed_by == event.id { @pressed_by = none }}
     >
@@ -103,12 +106,12 @@ pub view ForecastPanel() {
 
 view Title() {
   <h3>
-    if not game.is_planning {
+    if not planning.is_on {
       "Forecast"
-    } else if game.forecast_line == 0 {
+    } else if aiming.from_line == 0 {
       "Real wheels"
     } else {
-      "After line {game.forecast_line}"
+      "After line {aiming.from_line}"
     }
   </h3>
 }
@@ -122,7 +125,7 @@ view Lane(row: Row) {
     class.aligned={row.is_aligned}
     role="img"
     aria-label={
-      if game.viewpoint.is_open() {
+      if aiming.viewpoint.is_open() {
         "Wheel {words.letter(row.index)} is set."
       } else {
         words.outlook(row)
@@ -132,8 +135,9 @@ view Lane(row: Row) {
     <text x="-14" y="50%">{words.letter(row.index)}</text>
     <line class="track" x1="0" x2="100%" y1="50%" y2="50%"/>
     <rect class="rest" x="{left}%" width="{right - left}%" y="50%" height="12" rx="3"/>
-    for clicks in row.landings if not game.viewpoint.is_open() and (clicks < from or clicks > to) {
-      <circle class.aimed={game.aim == clicks} cx="{@chart.percent(clicks)}%" cy="50%" r="5"/>
+    for clicks in row.landings
+        if not aiming.viewpoint.is_open() and (clicks < from or clicks > to) {
+      <circle class.aimed={aiming.aim == clicks} cx="{@chart.percent(clicks)}%" cy="50%" r="5"/>
     }
   </svg>
 }
@@ -143,10 +147,10 @@ view Needles() {
     <Needle class="now" clicks={0}/>
 
     // A hint is about the real safe.
-    if game.forecast_line == 0 and game.hint is some(hint) and hint.clicks.abs() <= @chart.span {
+    if aiming.from_line == 0 and game.hint is some(hint) and hint.clicks.abs() <= @chart.span {
       <Needle class="hinted" clicks={hint.clicks}/>
     }
-    if game.aim is some(clicks) { <Needle class="aim" clicks={clicks}/> }
+    if aiming.aim is some(clicks) { <Needle class="aim" clicks={clicks}/> }
   </svg>
 }
 
@@ -167,11 +171,11 @@ view Ruler() {
 
 view Caption() {
   <p class="caption">
-    if game.aim is some(clicks) and game.preview is some(after) {
-      {words.outcome(game.viewpoint, clicks, after)}
-    } else if game.viewpoint.is_open() {
+    if aiming.aim is some(clicks) and aiming.preview is some(after) {
+      {words.outcome(aiming.viewpoint, clicks, after)}
+    } else if aiming.viewpoint.is_open() {
       "The safe would be open by here, so there’s nothing to pick."
-    } else if game.is_planning {
+    } else if planning.is_on {
       "A dot sets its wheel, and a band leaves it still. Pick a spot to put that turn in the plan."
     } else {
       "A dot sets its wheel, and a band leaves it still. Pick a spot to turn the dial that far."

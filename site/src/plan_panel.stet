@@ -4,7 +4,9 @@ import icons { Icon }
 import ./attempt { Direction, direction_of }
 import ./game
 import ./plan { Clicks, Line, read_clicks }
+import ./planning
 import ./readings { Reading, reading }
+import ./winding
 import ./words
 
 pub view PlanningSwitch(...label) {
@@ -13,8 +15,8 @@ pub view PlanningSwitch(...label) {
     <input
       type="checkbox"
       role="switch"
-      checked={game.is_planning}
-      on.change={game.switch_planning(checked)}
+      checked={planning.is_on}
+      on.change={planning.switch(checked)}
     />
   </label>
 }
@@ -32,10 +34,14 @@ pub view PlanPanel(...section) {
 
 view Actions() {
   <div class="actions">
-    <button class="primary" disabled={game.plan.lines.is_empty()} on.click={game.run_plan()}>
+    <button
+      class="primary"
+      disabled={planning.plan.lines.is_empty()}
+      on.click={winding.wind(:plan)}
+    >
       <Icon name={icons.play}/>"Run plan"
     </button>
-    <button disabled={not game.is_winding} on.click={game.catch_dial()}>
+    <button disabled={not winding.is_under_way} on.click={winding.catch_dial()}>
       <Icon name={icons.square}/>"Stop"
     </button>
     <button disabled={not game.attempt.can_undo()} on.click={game.revise()}>
@@ -46,7 +52,7 @@ view Actions() {
 
 view Lines() {
   var box: HTMLElement? = none
-  live selected_id = game.plan.lines.get(game.plan.selected - 1)?.id
+  live selected_id = planning.plan.lines.get(planning.plan.selected - 1)?.id
 
   // Only the list scrolls, so that the forecast stays under the pointer that's picking on it.
   task show_selected_line {
@@ -61,7 +67,7 @@ view Lines() {
   }
 
   task show_running_line {
-    run while game.is_winding
+    run while winding.is_under_way
 
     if @box is some(list) { list.scroll_top = 0.0 }
   }
@@ -69,16 +75,16 @@ view Lines() {
   <div class="lines" tabindex="-1" on.mount={@box = element}>
     <button
       class="plain origin"
-      class.selected={game.plan.selected == 0}
-      aria-pressed={game.plan.selected == 0}
-      on.click={game.select_line(0)}
+      class.selected={planning.plan.selected == 0}
+      aria-pressed={planning.plan.selected == 0}
+      on.click={planning.select_line(0)}
     >
       "From the wheels as they stand"
     </button>
     <ol>
-      for index, line in game.plan.lines { <Row index={index} line={line}/> }
+      for index, line in planning.plan.lines { <Row index={index} line={line}/> }
     </ol>
-    if game.plan.lines.is_empty() {
+    if planning.plan.lines.is_empty() {
       <p class="blank">
         if game.is_open {
           "The safe is open, so there’s nothing to plan."
@@ -95,16 +101,16 @@ view NewLine() {
   var typed = ""
 
   fn add() {
-    clicks = read_clicks(@typed) else return game.refuse(:bad_number)
-    if game.add_line(@direction, clicks) { @typed = "" }
+    clicks = read_clicks(@typed) else return planning.refuse(:bad_number)
+    if planning.add_line(@direction, clicks) { @typed = "" }
   }
 
-  <form on.submit={add()} on.focusin={game.catch_dial()}>
+  <form on.submit={add()} on.focusin={winding.catch_dial()}>
     <DirectionButton
       of="new line"
       direction={@direction}
       on.flip={
-        game.catch_dial()
+        winding.catch_dial()
         @direction = value
       }
     />
@@ -116,7 +122,7 @@ view NewLine() {
       value={edit @typed}
     />
     <button class="add">
-      if game.plan.selected == 0 { "Add first" } else { "Add after {game.plan.selected}" }
+      if planning.plan.selected == 0 { "Add first" } else { "Add after {planning.plan.selected}" }
     </button>
   </form>
 }
@@ -130,38 +136,38 @@ view Row(index: Size, line: Line) {
   fn retype(text: Str) {
     was = @draft?.was else line.clicks
     @draft = Draft { text, was }
-    game.change_line(index, line.direction, read_clicks(text) else was)
+    planning.change_line(index, line.direction, read_clicks(text) else was)
   }
 
   live is_bad = @draft is some(typed) and read_clicks(typed.text) is none
 
   fn finish_typing() {
-    if @is_bad { game.refuse(:bad_number) }
+    if @is_bad { planning.refuse(:bad_number) }
     @draft = none
   }
 
   // In some browsers a tap on Run plan leaves the focus in the field, which has to count down too.
   task give_way_to_run {
-    run while game.is_winding
+    run while winding.is_under_way
 
     finish_typing()
   }
 
   number = index + 1
 
-  <li class.selected={game.plan.selected == number}>
+  <li class.selected={planning.plan.selected == number}>
     <button
       class="plain line-number"
       aria-label="Select line {number}"
-      aria-pressed={game.plan.selected == number}
-      on.click={game.select_line(number)}
+      aria-pressed={planning.plan.selected == number}
+      on.click={planning.select_line(number)}
     >
       "{number}"
     </button>
     <DirectionButton
       of="line {number}"
       direction={line.direction}
-      on.flip={game.change_line(index, value, line.clicks)}
+      on.flip={planning.change_line(index, value, line.clicks)}
     />
     <input
       inputmode="numeric"
@@ -169,18 +175,18 @@ view Row(index: Size, line: Line) {
       aria-label="Clicks of line {number}"
       aria-invalid={@is_bad}
       value={@draft?.text else "{line.clicks}"}
-      on.focus={game.catch_dial()}
+      on.focus={winding.catch_dial()}
       on.input={retype(value)}
       on.keydown.enter={finish_typing()}
       on.blur={finish_typing()}
     />
-    <div class="reading" role="presentation" on.click={game.select_line(number)}>
-      <Outcome of={reading(game.stages[index], game.stages[number])}/>
+    <div class="reading" role="presentation" on.click={planning.select_line(number)}>
+      <Outcome of={reading(planning.stages[index], planning.stages[number])}/>
     </div>
     <button
       class="ghost delete"
       aria-label="Delete line {number}"
-      on.click={game.delete_line(index)}
+      on.click={planning.delete_line(index)}
     >
       <Icon name={icons.x}/>
     </button>

@@ -4,6 +4,7 @@ import icons { Icon }
 import ./forecast_panel
 import ./game
 import ./navigation { SafeLink }
+import ./planning
 import ./treasures { StarRow }
 import ./words
 
@@ -24,7 +25,7 @@ pub view Victory() {
 
   <section
     class="victory"
-    class.planning={game.is_planning}
+    class.planning={planning.is_on}
     class.opening={@is_opening}
     style.--forecast-height="{forecast_panel.last_height}px"
     aria-labelledby="victory-title"
