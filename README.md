@@ -140,7 +140,7 @@ It's all in site/src.
 | plan, readings, promise | The player's plan, what it would do, and the proof that a run does that |
 | safe, showpieces, workshop, choice, progress | The safes, and what's been won |
 | layout, outlines, grip, words, music | Geometry, dragging, wording and notes, as plain functions |
-| address, navigation, bests, game, planning, aiming, winding, keys, presses, scrolling, sound | The page's state |
+| address, navigation, bests, game, planning, aiming, winding, keys, picking, double_click, strays, scrolling, sound | The page's state |
 | app, case, clockwork, dial, bench, forecast_panel, plan_panel, victory, cabinet, treasures, help | The views, each with its own style sheet |
 
 It uses Stet's look, icons, dialogs, toasts and shortcuts. It leaves out extra/undo, because the log of turns already is the history, and its claims cover undoing. It leaves out extra/gestures and extra/zoomable, because they pan and zoom, and a dial has to be turned. The plan is a plain list: extra/data_table sorts and filters, where a plan's order is its meaning, and extra/sortable moves rows, where lines are only put in and deleted.

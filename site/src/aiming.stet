@@ -1,11 +1,13 @@
 // Where the forecast looks from, and the turn that the player is pointing at on it.
 import ./attempt { direction_of }
+import ./chart { Chart }
 import ./planning
 import ./winding
 
 // The number of the line from whose end the forecast looks, or 0 if it looks from the real wheels.
 pub live from_line: Size = if planning.is_on { planning.plan.selected } else { 0 }
 pub live viewpoint = planning.stages[@from_line]
+pub live chart = Chart(@viewpoint.train)
 
 // The turn that's pointed at, and where it would lead.
 pub var aim: Int? = none

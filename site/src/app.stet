@@ -16,9 +16,9 @@ import ./keys
 import ./navigation
 import ./plan_panel { PlanPanel, PlanningSwitch }
 import ./planning
-import ./presses
 import ./scrolling
 import ./sound
+import ./strays
 import ./victory { Victory }
 import ./winding
 
@@ -35,7 +35,7 @@ claim never uses router.push except [navigation.go_to]
 const config = site.Config { base: "./" }
 
 view Page() {
-  <div class="page" on.mount={presses.catch_strays(element)} on.keydown={keys.press(event)}>
+  <div class="page" on.mount={strays.catch_strays(element)} on.keydown={keys.press(event)}>
     <title>"{game.choice.title()} · The Glass Clockwork Safe"</title>
     <TopBar/>
     <main class.planning={planning.is_on} on.mount={scrolling.watch(element)}>

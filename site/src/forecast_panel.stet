@@ -1,19 +1,11 @@
 // Draws the forecast chart, on which a long turn can be tried out, and then made or planned.
 import browser
 import ./aiming
-import ./chart { Chart, Row }
+import ./chart { Row }
 import ./game
+import ./picking
 import ./planning
-import ./presses { double_click_reach, double_click_time }
-import ./scrolling
-import ./winding
 import ./words
-
-// How near a landing has to be to catch the pointer, in pixels.
-const mouse_snap = 6.0
-const finger_snap = 14.0
-
-live chart = Chart(aiming.viewpoint.train)
 
 // How tall the forecast was when it was last drawn, in pixels.
 pub var last_height = 0.0
@@ -22,54 +14,8 @@ fn measure(forecast: HTMLElement) {
   ResizeObserver(_ => @last_height = forecast.get_bounding_client_rect().height).observe(forecast)
 }
 
-fn aim(event: PointerEvent) {
-  is_inside = 0.0 <= event.x <= event.width and 0.0 <= event.y <= event.height
-  if not is_inside { return aiming.clear() }
-  snap = (if event.touch { finger_snap } else { mouse_snap }) / event.width
-  aiming.aim_at(@chart.turn_at(event.x / event.width, event.y / event.height, snap))
-}
-
 pub view ForecastPanel() {
-  // The last pointer to go down on the chart. It alone aims, and letting it go makes the turn.
-  var pressed_by: Int? = none
-
-  // Where a turn has only just been started or stopped. A second press there means nothing more.
-  var just_picked_x: F64? = none
-
-  action allow_for_double_click(x: F64) {
-    restart if running
-
-    @just_picked_x = x
-    await sleep(double_click_time)
-    @just_picked_x = none
-  }
-
-  fn may_aim(event: PointerEvent) -> Bool { @pressed_by is none or @pressed_by == event.id }
-
-  fn press(event: PointerEvent) {
-    if event.button != 0 { return }
-    if @just_picked_x is some(x) and (event.x - x).abs() <= double_click_reach { return }
-
-    // The chart is still sliding, so this press can't have been aimed at a turn.
-    if winding.is_under_way {
-      winding.catch_dial()
-      return allow_for_double_click(event.x)
-    }
-
-    // Nor can one that only stops the page.
-    if (event.touch or event.pen) and scrolling.may_be_gliding { return }
-
-    @pressed_by = event.id
-    aim(event)
-  }
-
-  fn release(event: PointerEvent) {
-    if @pressed_by != event.id { return }
-    @pressed_by = none
-    clicks = aiming.aim else return
-    aiming.pick(clicks)
-    allow_for_double_click(event.x)
-  }
+  live picker = picking.picker()
 
   <section
     class="forecast-panel"
@@ -86,17 +32,14 @@ pub view ForecastPanel() {
     </div>
     <div
       class="plot"
-      on.pointerdown={press(event)}
-      on.pointermove={if may_aim(event) { aim(event) }}
-      on.pointerup={release(event)}
-      on.pointerleave={if may_aim(event) { aiming.clear() }}
-      on.pointercancel={
-        @pressed_by = none
-        aiming.clear()
-      }
-      on.lostpointercapture={if @pressed_by == event.id { @pressed_by = none }}
+      on.pointerdown={@picker.press(event)}
+      on.pointermove={@picker.move(event)}
+      on.pointerup={@picker.release(event)}
+      on.pointerleave={@picker.leave(event)}
+      on.pointercancel={@picker.cancel()}
+      on.lostpointercapture={@picker.lose(event)}
     >
-      for row in @chart.rows { <Lane row={row}/> }
+      for row in aiming.chart.rows { <Lane row={row}/> }
       <Needles/>
     </div>
     <Ruler/>
@@ -118,7 +61,7 @@ view Title() {
 
 view Lane(row: Row) {
   (from, to) = (row.outlook.rest_from, row.outlook.rest_to)
-  (left, right) = @chart.band(from, to)
+  (left, right) = aiming.chart.band(from, to)
 
   <svg
     class="lane tint-{row.index + 1}"
@@ -137,7 +80,12 @@ view Lane(row: Row) {
     <rect class="rest" x="{left}%" width="{right - left}%" y="50%" height="12" rx="3"/>
     for clicks in row.landings
         if not aiming.viewpoint.is_open() and (clicks < from or clicks > to) {
-      <circle class.aimed={aiming.aim == clicks} cx="{@chart.percent(clicks)}%" cy="50%" r="5"/>
+      <circle
+        class.aimed={aiming.aim == clicks}
+        cx="{aiming.chart.percent(clicks)}%"
+        cy="50%"
+        r="5"
+      />
     }
   </svg>
 }
@@ -147,7 +95,9 @@ view Needles() {
     <Needle class="now" clicks={0}/>
 
     // A hint is about the real safe.
-    if aiming.from_line == 0 and game.hint is some(hint) and hint.clicks.abs() <= @chart.span {
+    if aiming.from_line == 0
+        and game.hint is some(hint)
+        and hint.clicks.abs() <= aiming.chart.span {
       <Needle class="hinted" clicks={hint.clicks}/>
     }
     if aiming.aim is some(clicks) { <Needle class="aim" clicks={clicks}/> }
@@ -155,14 +105,14 @@ view Needles() {
 }
 
 view Needle(clicks: Int, ...line) {
-  x = "{@chart.percent(clicks)}%"
+  x = "{aiming.chart.percent(clicks)}%"
   <line ... x1={x} x2={x} y2="100%"/>
 }
 
 view Ruler() {
   <svg class="ruler" aria-hidden="true">
-    for clicks in -@chart.span..=@chart.span {
-      x = "{@chart.percent(clicks)}%"
+    for clicks in -aiming.chart.span..=aiming.chart.span {
+      x = "{aiming.chart.percent(clicks)}%"
       <line x1={x} x2={x} y2={if clicks % 5 == 0 { 7 } else { 3 }}/>
       if clicks % 5 == 0 { <text x={x} y="19">"{clicks.abs()}"</text> }
     }

@@ -4,8 +4,6 @@ import browser
 // A browser doesn't say if a touch stopped a glide, so any scroll counts as one for this long.
 const glide_time = 250ms
 
-pub live may_be_gliding = note_scroll.running
-
 // The window's width when the page was last propped.
 var propped_width = 0.0
 
@@ -15,6 +13,11 @@ pub fn watch(content: HTMLElement) {
     prop(content)
     note_scroll()
   })
+}
+
+// A mouse can't stop a glide, so it never has to wait.
+pub fn may_stop_glide(press: PointerEvent) -> Bool {
+  (press.touch or press.pen) and note_scroll.running
 }
 
 action note_scroll() {

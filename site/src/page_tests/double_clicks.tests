@@ -168,6 +168,21 @@ test "quick taps on any control that then goes do just what the first one did" {
   expect_one_press_to_count(:finger, panel, each(0..panel.count))
 }
 
+// Start over disables itself, and a press on Hint would cost the third star.
+test "a double click on a button that disables itself doesn't press its neighbor" {
+  hand = sleeping_cat(:mouse)
+  tab = hand.tab
+  play(tab, [2])
+  edge = spot_in(tab.bounding_box("Start over"), across: 1.0).toward(270.0, 3.0)
+  neighbor = spot_in(tab.bounding_box("Hint"), across: 0.0).toward(90.0, 2.5)
+  hand.tap_quickly(edge)
+  hand.tap_quickly(neighbor)
+  expect log(tab).is_empty() and tab.count(css(".hint")) == 0
+  wait(200ms)
+  hand.tap(neighbor)
+  expect tab.count(css(".hint")) == 1
+}
+
 test "every quick press counts on a button that stays" {
   hand = sleeping_cat(each(Pointer.mouse, :finger))
   tab = hand.tab

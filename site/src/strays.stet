@@ -2,24 +2,21 @@
 // the second press of a double click, or the click that a browser sends after a finger has lifted.
 // Stet does this between two buttons, but not where one of the controls is the forecast.
 import browser
+import ./double_click
 import ./layout { Point }
-
-// Two presses are a double click if they're this near in time, and in pixels.
-pub const double_click_time = 250ms
-pub const double_click_reach = 14.0
 
 // What the latest run of quick presses began on, and where it has only just let go.
 var control: Element? = none
-var just_lifted_at: Point? = none
+live last_lift = double_click.timer()
 
 // These hear each event before any control does, so no control has to guard itself.
 pub fn catch_strays(page: HTMLElement) {
   page.on_pointerdown(event => note_press(event), capture: true)
-  page.on_pointerup(event => note_lift(place_of(event)), capture: true)
+  page.on_pointerup(event => @last_lift.start(place_of(event)), capture: true)
   page.on_click(event => if is_stray(event) { swallow(event) }, capture: true)
 
   // Two presses with a key between them aren't a double click.
-  page.on_keydown(_ => @just_lifted_at = none, capture: true)
+  page.on_keydown(_ => @last_lift.cancel(), capture: true)
 }
 
 fn note_press(event: browser.PointerEvent) {
@@ -29,21 +26,12 @@ fn note_press(event: browser.PointerEvent) {
   @control = event.target_element?.closest("a, button") else event.target_element
 }
 
-action note_lift(place: Point) {
-  restart if running
-
-  @just_lifted_at = place
-  await sleep(double_click_time)
-  @just_lifted_at = none
-}
-
 fn is_stray(event: MouseEvent) -> Bool {
-  lifted_at = @just_lifted_at else return false
+  if not @last_lift.is_repeat(place_of(event)) { return false }
   pressed = @control else return false
 
-  // Run plan stays when it opens the safe, but is disabled.
-  has_gone = not pressed.is_connected or pressed.matches(":disabled")
-  has_gone and lifted_at.distance(place_of(event)) <= double_click_reach
+  // A button that has disabled itself stays, but a second press could slide onto its neighbor.
+  not pressed.is_connected or pressed.matches(":disabled")
 }
 
 fn swallow(event: Event) {
@@ -51,4 +39,5 @@ fn swallow(event: Event) {
   event.stop_propagation()
 }
 
+// The two presses are on different controls, so all that they share is their place in the window.
 fn place_of(event: MouseEvent) -> Point { Point { x: event.client_x, y: event.client_y } }
