@@ -15,10 +15,8 @@ fn center_of(event: PointerEvent) -> Point {
   }
 }
 
-fn hand_at(event: PointerEvent, center: Point) -> Point {
-  radius = event.width / 2.0
-  Point { x: (event.client_x - center.x) / radius, y: (event.client_y - center.y) / radius }
-}
+fn hand_of(event: PointerEvent) -> Point { Point { x: event.client_x, y: event.client_y } }
+fn radius_of(event: PointerEvent) -> F64 { event.width / 2.0 }
 
 fn is_pressed(event: PointerEvent) -> Bool {
   browser.event_of(event.handle)?.as<MouseEvent>()?.buttons != 0
@@ -27,21 +25,17 @@ fn is_pressed(event: PointerEvent) -> Bool {
 pub view DialControls() {
   var grip: Grip? = none
 
-  // A drag goes round the dial as it stood when the hand landed, so only the hand can make a click.
-  var center = Point {}
-
   fn take_hold(event: PointerEvent) {
     if event.button != 0 or @grip is not none { return }
     winding.catch_dial()
-    @center = center_of(event)
-    @grip = Grip(event.id, hand_at(event, @center))
+    @grip = Grip(event.id, center_of(event), hand_of(event), radius_of(event))
   }
 
   fn follow(event: PointerEvent) {
     // If a press is taken away before it has moved, this is the only sign of it.
     if not is_pressed(event) { return let_go(event) }
     if edit @grip is some(held) and held.pointer == event.id {
-      game.turn(held.move_to(hand_at(event, @center)))
+      game.turn(held.move_to(hand_of(event), radius_of(event)))
     }
   }
 

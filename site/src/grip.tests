@@ -1,9 +1,12 @@
-import ./layout { polar }
+const center = Point { x: 300.0, y: 500.0 }
+const radius = 80.0
+
+fn on_rim(degrees: F64) -> Point { center.toward(degrees, radius) }
 
 fn clicks_along(bearings: [F64]) -> List<Int> {
-  var grip = Grip(1, polar(bearings[0], 1.0))
+  var grip = Grip(1, center, on_rim(bearings[0]), radius)
   var made = List<Int>()
-  for bearing in bearings[1..] { made.push(grip.move_to(polar(bearing, 1.0))) }
+  for bearing in bearings[1..] { made.push(grip.move_to(on_rim(bearing), radius)) }
 
   made
 }
@@ -22,8 +25,8 @@ test "a tremble just after a click doesn't turn the dial back" {
 }
 
 test "a hand that cuts through the middle doesn't spin the dial" {
-  var grip = Grip(1, polar(90.0, 1.0))
-  expect grip.move_to(polar(0.0, 0.05)) == 0
-  expect grip.move_to(polar(270.0, 1.0)) == 0
-  expect grip.move_to(polar(290.0, 1.0)) == 1
+  var grip = Grip(1, center, on_rim(90.0), radius)
+  expect grip.move_to(center.toward(0.0, 0.05 * radius), radius) == 0
+  expect grip.move_to(on_rim(270.0), radius) == 0
+  expect grip.move_to(on_rim(290.0), radius) == 1
 }
