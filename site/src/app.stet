@@ -43,18 +43,29 @@ view Page() {
       <PlanningSwitch class="mode"/>
       <div class="stage"><Case key={game.choice.code()}/></div>
       if planning.is_on { <PlanPanel class="plan" key={game.choice.code()}/> }
-      <div class="bench">
-        <Score/>
-        if game.is_open {
-          <Victory/>
-        } else {
-          <ForecastPanel/>
-          <Tools/>
-        }
-        <TurnLog/>
-      </div>
+      <Bench/>
     </main>
     <toasts.ToastList on.click={winding.catch_dial()}/>
+  </div>
+}
+
+view Bench() {
+  // How tall the forecast last was, in pixels. On a phone, the stars' panel takes just that room.
+  var forecast_height = 0.0
+
+  fn measure(panel: HTMLElement) {
+    ResizeObserver(_ => @forecast_height = panel.get_bounding_client_rect().height).observe(panel)
+  }
+
+  <div class="bench" style.--forecast-height="{@forecast_height}px">
+    <Score/>
+    if game.is_open {
+      <Victory/>
+    } else {
+      <ForecastPanel on.mount={measure(element)}/>
+      <Tools/>
+    }
+    <TurnLog/>
   </div>
 }
 

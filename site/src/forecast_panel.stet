@@ -1,5 +1,4 @@
 // Draws the forecast chart, on which a long turn can be tried out, and then made or planned.
-import browser
 import ./aiming
 import ./chart { Row }
 import ./game
@@ -7,14 +6,7 @@ import ./picking
 import ./planning
 import ./words
 
-// How tall the forecast was when it was last drawn, in pixels.
-pub var last_height = 0.0
-
-fn measure(forecast: HTMLElement) {
-  ResizeObserver(_ => @last_height = forecast.get_bounding_client_rect().height).observe(forecast)
-}
-
-pub view ForecastPanel() {
+pub view ForecastPanel(...section) {
   live picker = picking.picker()
 
   <section
@@ -25,7 +17,7 @@ pub view ForecastPanel() {
     aria-label={
       if aiming.from_line > 0 { "Forecast after line {aiming.from_line}" } else { "Forecast" }
     }
-    on.mount={measure(element)}
+    ...
   >
     <div class="ways" aria-hidden="true">
       <span>"← counterclockwise"</span><Title/><span>"clockwise →"</span>

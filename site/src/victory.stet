@@ -1,7 +1,6 @@
 // What takes the forecast's place once the safe is open.
 import browser
 import icons { Icon }
-import ./forecast_panel
 import ./game
 import ./navigation { SafeLink }
 import ./planning
@@ -27,7 +26,6 @@ pub view Victory() {
     class="victory"
     class.planning={planning.is_on}
     class.opening={@is_opening}
-    style.--forecast-height="{forecast_panel.last_height}px"
     aria-labelledby="victory-title"
     tabindex="-1"
     on.mount={await present(element)}
