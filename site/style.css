@@ -1,4 +1,5 @@
 @import "stet/look";
+@import "./phones.css";
 
 @palette { color: #e2b04a; gray: cool }
 
@@ -41,11 +42,6 @@ dialog { border: 1px solid var(--hairline); background: #101c3a }
 .tint-5 { --tint: #ff9c6b }
 .tint-6 { --tint: #7ea6ff }
 .tint-7 { --tint: #dbe6ee }
-
-/* While planning on an upright phone, nothing is brought into sight behind the pinned safe. */
-@media (orientation: portrait) and (width < 34rem) {
-  :root:has(main.planning) { --pinned-height: 50svh; scroll-padding-top: var(--pinned-height) }
-}
 
 @media (pointer: coarse) {
   :root { --plan-row: 2.25rem }

@@ -1,3 +1,4 @@
+/* The page in one column, and in two if it's wide. A phone's layouts are in phones.css. */
 .page { max-width: 100rem; margin-inline: auto; padding: 0 clamp(0.75rem, 2.5vw, 2rem) 1.25rem; outline: none }
 
 header { display: flex; gap: 0.25rem; align-items: center; min-height: 3.75rem }
@@ -22,24 +23,4 @@ main { display: grid; grid-template-columns: minmax(0, 1fr); gap: 0.9rem; align-
   /* The safe makes room for the plan under it. */
   .planning { --case-height: max(20rem, 100svh - 9.75rem - 8.4 * var(--plan-row)) }
   .plan { grid-area: 3 / 1; align-self: start }
-}
-
-/* On an upright phone, the plan goes below the forecast. That's too far from the safe to watch a
-   run, so the safe stays in sight while the rest scrolls under it. */
-@media (orientation: portrait) and (width < 34rem) {
-  .planning { --case-height: var(--pinned-height) }
-  .planning .bench { display: contents }
-  .planning .stage { position: sticky; top: 0; z-index: 1; backdrop-filter: blur(2rem) }
-  .plan { order: 1 }
-}
-
-/* On a phone on its side, the safe stays in sight while the rest scrolls past beside it. */
-@media (orientation: landscape) and (width >= 34rem) and (height < 32rem) {
-  header { min-height: 2.75rem }
-  main, main.planning { --case-height: calc(100svh - 4rem); grid-template: repeat(10, auto) 1fr / repeat(2, minmax(0, 1fr)); gap: 0 1rem; max-width: none }
-  .bench, .heading { display: contents }
-  main > :is(.bench, .heading) > :global(*), .plan { grid-column: 2; margin-bottom: 0.4rem }
-  .stage { position: sticky; top: 0.5rem; grid-area: 1 / 1 / -1 / 2; align-self: start }
-  .mode { grid-area: 1 / 2; margin-top: -0.3rem }
-  .plan { grid-row: auto; order: 1 }
 }

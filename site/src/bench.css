@@ -24,24 +24,3 @@ dd { margin: 0; color: var(--gold-light); font: 1.7rem / 1.15 var(--font-heading
 @media (30rem <= width < 56rem), (width >= 72rem) {
   .tools { grid-template-columns: repeat(4, auto) }
 }
-
-/* On an upright phone, the plan goes between the forecast and these. */
-@media (orientation: portrait) and (width < 34rem) {
-  .tools, .advice, .turn-log { order: 2 }
-}
-
-/* On a phone on its side, only the name and the score go above the forecast. */
-@media (orientation: landscape) and (width >= 34rem) and (height < 32rem) {
-  h2 { grid-row: 1; padding-inline-end: 6.5rem; font-size: clamp(1rem, 2.5vw, 1.3rem) }
-  .tools, .advice, .turn-log { order: 2 }
-  .eyebrow, .lesson { order: 3 }
-  .tools { grid-template-columns: repeat(2, 1fr) }
-  .score { grid-template-columns: repeat(3, auto); padding-block: 0.15rem }
-  .score div { flex-direction: column; white-space: nowrap }
-  dd { font-size: 1.15rem }
-}
-
-/* Only the window decides whether the score takes one line, so a count that grows moves nothing. */
-@media (orientation: landscape) and (width >= 40rem) and (height < 32rem) {
-  .score div { flex-direction: row; gap: 0.4rem; align-items: baseline; justify-content: center }
-}

@@ -42,9 +42,3 @@ circle { fill: var(--tint) }
 @container (width < 16.5rem) {
   .caption { height: 3.35rem }
 }
-
-@media (orientation: landscape) and (width >= 34rem) and (height < 32rem) {
-  .forecast-panel { padding-block: 0.4rem 0.2rem }
-  .lane { height: clamp(1.1rem, (100svh - 15rem) / 7, 1.55rem) }
-  .caption { margin-top: 0 }
-}

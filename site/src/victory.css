@@ -3,13 +3,6 @@
 h3 { color: var(--gold-light); font-size: 1.5rem }
 p { margin: 0 0 0.5rem; color: var(--mist) }
 
-/* On a phone the plan is below this, and holds still while the safe opens. So this takes just the
-   forecast's room until then, and never less. */
-@media (orientation: portrait) and (width < 34rem), (orientation: landscape) and (width >= 34rem) and (height < 32rem) {
-  .planning { min-height: var(--forecast-height); align-content: safe center }
-  .planning.opening { height: var(--forecast-height); overflow: clip; mask: linear-gradient(to top, transparent 0.75rem, black 3rem) }
-}
-
 @media (prefers-reduced-motion: no-preference) {
   .victory { animation: arrive 500ms ease-out }
   .award { animation: shine 600ms 500ms cubic-bezier(0.3, 1.6, 0.6, 1) backwards }

@@ -3,7 +3,6 @@ import browser
 import icons { Icon }
 import ./game
 import ./navigation { SafeLink }
-import ./planning
 import ./treasures { StarRow }
 import ./words
 
@@ -24,7 +23,6 @@ pub view Victory() {
 
   <section
     class="victory"
-    class.planning={planning.is_on}
     class.opening={@is_opening}
     aria-labelledby="victory-title"
     tabindex="-1"
