@@ -53,6 +53,7 @@ view Bench() {
   // How tall the forecast last was, in pixels. On a phone, the stars' panel takes just that room.
   var forecast_height = 0.0
 
+  // The observer ends when its panel goes, so it never sees a height of 0.
   fn measure(panel: HTMLElement) {
     ResizeObserver(_ => @forecast_height = panel.get_bounding_client_rect().height).observe(panel)
   }
