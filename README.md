@@ -1,20 +1,15 @@
 # The Glass Clockwork Safe
 
-A puzzle in a web page. One dial drives a branching train of glass wheels, and each wheel's pin has to cross its slack before it picks up the next. Line up every notch under the golden bar, with as few changes of direction as you can.
+This is a puzzle in a web page. One dial drives a branching train of glass wheels, and each wheel's pin has to cross its slack before it picks up the next. You open the safe by lining up every notch under the golden bar, with as few changes of direction as you can.
 
-- **Turn the dial** by dragging it, with the buttons beside it, or with ← and →.
-- **Plan with the forecast.** A dot is a turn that would set a wheel, and a band covers the turns that would leave it still. Point at a turn to preview it, and pick it to make it.
-- **Switch on Planning** to write several turns down, read what each would do, change them and then run them.
-- **A slip is forgiven.** Go back by one click and then carry on, and it costs nothing.
-- **Undo is free,** by the click or by the turn. A hint gives the next turn of a best solution.
-- **The cabinet** has twelve safes, and its workshop makes 5,000 more. Each has its own address, such as `?safe=orrery` or `?safe=6042`.
+## Run it, and open a safe
+The page is written in Stet, whose pages are experimental, and has only been tried in Chromium. To serve it, you need Node 22.15 or later.
 
-It's written in Stet, whose pages are experimental. It has only been tried in Chromium.
+    stet run --watch
 
-    stet run --watch    # serves it at http://127.0.0.1:8080, and needs Node 22.15 or later
-    stet test           # some of the tests need Chromium
-    stet prove
-    stet release        # writes the site to site/dist
+Go to http://127.0.0.1:8080/?safe=tea_caddy, and press → five times and then ← twice. The bar drops with three stars, and the page says "1 change of direction. It can’t be done in fewer."
+
+You can also drag the dial, or pick a long turn on the forecast. There, a dot is a turn that would set a wheel, and a band covers the turns that would leave it still. Switch on Planning to write turns down and read what they'd do before you run them. The cabinet has twelve safes, and its workshop makes 5,000 more, such as `?safe=6042`.
 
 ## The rules
 ### What must always hold
@@ -86,61 +81,48 @@ The first three come from SPEC.md.
 - The workshop's bests are saved, but never shown. An order is drawn at random, so it may be a safe that's been opened, or the one on the bench.
 
 ## What's proved
-These hold for every train of wheels, unless a number overflows or a call never ends. They cover the game's rules, and not the page that uses them. That a press or a drag makes the clicks that were meant, and that the page shows the right answers, is only tested.
+`stet prove` proves these for every train of wheels, unless a number overflows or a call never ends. They cover the game's rules, and not the page that uses them.
 
-- **The wheels.** Every click of a pin either takes up slack or moves its wheel. A wheel only moves the way that its pin is going, with the pin against that end of the slot. The numbers are whole because their type is.
-- **A long turn** leaves the wheels and pins just where its single clicks would. It makes all of its clicks, unless one of them lines up every notch, and then it stops on the first that does.
-- **The bar.** An attempt is open exactly when every notch is a whole number of laps from the bar. No click, turn or undo changes an open attempt.
-- **The log.** Replayed from the train that the attempt began with, it gives the wheels as they stand. The count of changes starts at zero. Reversing the last turn adds one, unless it forgives a slip, which takes one off. Carrying on adds nothing.
-- **A slip** counts as a change, and is forgiven just when the safe is still shut and the next click goes the earlier way. Every wheel and pin, the log and the count are then just as they were before the slip.
-- **Slips can't beat par.** Forgiving slips never lets a safe be opened in fewer changes than it would take without forgiving them. That par is that fewest number is only tested.
-- **Undo** never opens a safe, or adds a turn to the log. Undo turn takes back exactly the last turn, in the log and on the wheels. Undo click takes just the last click out of the log, and puts every wheel and pin where the shorter log leaves them. That neither changes the plan is only tested.
-- **Fumbling can be wiped out.** After any attempt, a long enough clockwise turn leaves the wheels as if nothing had come before it. Both its length and how far it ends past the dial's start must be more than all the slack together. That a safe can be opened from there is only tested.
-- **The forecast.** A wheel stays still for just the turns in its band, and every turn on the chart that would set it is found, and no other. Each wheel has its own row, with the most slack first. The forecast doesn't allow for the bar ending a turn early. How wide the chart is, and which turn a pointer means, are only tested.
-- **Stars** follow the rule above, given the changes, par and whether there was a hint. Finding par and remembering the hint are only tested.
-- **A recorded best** keeps the fewest changes and the most stars that the safe has been opened with. No other safe's best is touched. The first unopened safe is the earliest that has no best.
-- **A hint counts down** by the clicks that follow it, and goes once it's been finished, overshot or ignored. That it's good advice is only tested.
-- **A plan** has at most 20 lines, each of 1 to 99 clicks. A new line goes after the selected one, and is refused just when the plan is full, which changes nothing. Changing or deleting a line leaves the others alone. Reading a typed number is only tested.
-- **A line's reading** gives the wheels and the count of changes that its turn leads to, from the end of the line before. If the turn would open the safe, it names the first click that does, and later lines are never reached. Putting that into words, and marking it over par, are only tested.
-- **A run does what the plan read.** Each line ends with the wheels and the count that it read, wherever the run is stopped on the way. That the page makes each click that it takes off the plan is only tested.
-- **Revise** puts the log's turns in front of the lines, in order, and leaves the wheels as they began. It's refused just when the safe is open or the turns wouldn't fit, and then changes nothing. That a hint still counts is only tested.
+- **The wheels.** Every click of a pin either takes up slack or moves its wheel. A wheel only moves the way that its pin is going, with the pin against that end of the slot.
+- **A long turn** ends just where its single clicks would, and only stops early at the first click that lines up every notch.
+- **The bar** is down exactly when every notch is aligned, and then no click, turn or undo changes anything.
+- **The log,** replayed from the start, gives the wheels as they stand. Reversing the last turn adds a change, unless it forgives a slip, which takes one off. Carrying on adds none.
+- **A slip** is forgiven just when the safe is still shut and the next click goes the earlier way, and then leaves no trace. Slips never open a safe in fewer changes than it takes without them.
+- **Undo** takes back exactly the last turn or click, in the log and on the wheels, and never opens a safe.
+- **Any fumbling can be wiped out** by a long enough clockwise turn.
+- **The forecast** has a row for each wheel, with the most slack first. A wheel stays still for just the turns in its band, and just the turns that would set it are found. It doesn't allow for the bar ending a turn early.
+- **Stars** follow their rule, given the changes, par and whether there was a hint. A best keeps the fewest changes and the most stars, and touches no other safe's. The first unopened safe is the earliest with no best.
+- **A hint counts down** as it's followed, and goes once it's finished, overshot or ignored.
+- **A plan** keeps to its limits. A new line goes after the selected one, and is refused just when the plan is full. Changing or deleting a line leaves the others alone.
+- **A line's reading** gives the wheels, the count and any opening click that its turn leads to. A run ends each line as it read, wherever it's stopped on the way.
+- **Revise** puts the log's turns in front of the lines, and leaves the wheels as they began. It's refused just when the safe is open or the turns wouldn't fit, and then changes nothing.
 
-The compiler also checks that only the dial, its keys, a long turn and a run can sound a note or save a best. That writing a plan starts none of those, and moves no wheel, is only tested.
+The compiler also checks that only the dial, its keys, a long turn and a run can sound a note or save a best.
 
 ## What's only tested
-For all twelve safes and all 5,000 of the workshop's:
+`stet test` checks the rest, in about five minutes, and needs Chromium.
 
-- **They're the safes that were first published,** by a digest of every wheel. The gate checks that in native code, and that the page's own JavaScript puts the notches in the same places for five of them.
-- **Par.** The solver's solution is played and opens the safe, and a plain search of every click finds none with fewer changes.
-- **None can be jammed.** Each is opened from the state that a long turn leads to, which the proof above shows that any attempt can reach.
+- **The safes.** All 5,012 match a digest of what was first published, and the page's own JavaScript is checked against five of them. Each opens at par, a plain search finds no better way, and none can be jammed.
+- **Hints** open the safe in the changes that they promise. The solver, slips and the plan's readings are compared with plain models on random inputs.
+- **All that the page does is only tested.** That includes which turn a press, a drag or a typed number means, what's drawn and said, that a run makes its clicks, that a hint is remembered, that Undo leaves the plan alone, and that writing a plan moves nothing. It also includes the layouts, holding still, addresses, saving and turning the sound off.
 
-By examples and random inputs:
-
-- **Hints.** From the middle of an attempt, following them opens the safe in the changes promised. The solver is also compared with the plain search on random trains.
-- **Slips.** A second plain search, which makes slips and forgives them, gives the same par for the twelve safes and a sample of the workshop's, and the same total as a hint just after a slip. Page tests slip by the keys and the buttons, with Undo, the forecast and a plan.
-- **The plan.** Its readings are compared with a plain model on random trains, and runs are stopped at every click. Page tests write, change, run and revise plans by mouse, finger and keyboard, and use every control in the middle of a run. They measure what's in sight at 1280 by 800, and on phones either way up, and that an upright phone's pinned safe hides neither the focus nor the stars.
-- **Everything on the screen.** Page tests read back the wheels, pins, belts, chart and score, and play through the cabinet. They measure the picture to see that the bar's fingers rest on the rims until the last click and then fall into the notches, that notches and pins are seen at their angles, that the door swings clear, and that the safe holds still as it opens in windows of six sizes.
-- **Input:** drags, touches, second fingers, lost presses, double clicks, every button and key in the middle of a long turn, and quick presses on each control that then goes.
-- **Holding still.** A finger or a mouse that goes to fixed places drags the dial, taps Undo twice and opens the safe on a scrolled page. In eight windows, with and without a plan, random turns, Undos and hints must leave the safe and the controls just where they were.
-- **Glides.** A test's finger can't flick, so the tests scroll in small steps and then touch. Real flicks were only tried by hand, with emulated touch, and so was a scroll bar that comes or goes.
-- **Addresses and saving:** Back and Forward, reloads, two tabs, what a hint costs, and saves that are old, damaged or refused.
-- **Sound:** the choice of notes, that none is queued while it's off, and that the page lets go of its audio when it's turned off, here or in another tab.
-
-Nothing checks the colors, the timing of animations, or how the notes sound. Lamps, gold bands and the weight of a crossed belt are only checked by their classes.
-
-As it runs, the page checks that a best that it reads back has one to three stars, and that the solver has a solution for a safe before the workshop hands it over.
+A test's finger can't flick, so real glides were only tried by hand, with emulated touch, and so was a scroll bar that comes or goes. Nothing checks the colors, the timing of animations, or how the notes sound. As it runs, the page checks that each saved best has one to three stars, and that a workshop safe has a solution.
 
 ## The code
-It's all in site/src.
+The code is in site/src, and `stet release` writes the site to site/dist.
 
 | Files | What they have |
 |-|-|
-| train, laws, gathering, attempt, fairness | The clockwork, its laws and their proofs, and one try at a safe |
+| train, laws, gathering, attempt, fairness | The clockwork, one try at a safe, and their proofs |
 | forecast, chart, solver, hints | What a turn will do, and the best turns to make |
 | plan, readings, promise | The player's plan, what it would do, and the proof that a run does that |
 | safe, showpieces, workshop, choice, progress | The safes, and what's been won |
-| layout, outlines, grip, words, music | Geometry, dragging, wording and notes, as plain functions |
-| address, navigation, bests, game, planning, aiming, winding, keys, picking, double_click, strays, scrolling, sound | The page's state |
-| app, case, clockwork, dial, bench, forecast_panel, plan_panel, victory, cabinet, treasures, help | The views, each with its own style sheet |
+| layout, outlines, grip, words, music | Geometry, dragging, wording and notes |
+| game, planning, aiming, winding | The state of the attempt, the plan, the forecast's aim and a long turn |
+| address, navigation, bests, sound, scrolling | What the page keeps in step with the browser |
+| keys, picking, double_click, strays | What a key or a press means |
+| app, case, clockwork, dial, bench, forecast_panel, plan_panel, victory, cabinet, treasures, help | The views, each with its own style sheet. Both phone layouts are in site/phones.css |
+| page_tests/ | The tests of the page, with a file for each subject. A .tests file beside a module tests its plain functions |
+| testing/ | The tests' helpers, samples and models |
 
-It uses Stet's look, icons, dialogs, toasts and shortcuts. It leaves out extra/undo, because the log of turns already is the history, and its claims cover undoing. It leaves out extra/gestures and extra/zoomable, because they pan and zoom, and a dial has to be turned. The plan is a plain list: extra/data_table sorts and filters, where a plan's order is its meaning, and extra/sortable moves rows, where lines are only put in and deleted.
+The page uses Stet's look, icons, dialogs, toasts and shortcuts. It leaves out extra/undo, because the log already is the history, and extra/gestures and extra/zoomable, because they pan and zoom, where a dial has to be turned. The plan is a plain list, since extra/data_table sorts rows and extra/sortable moves them, and a plan's lines keep their order.
