@@ -100,7 +100,7 @@ The first three come from SPEC.md.
 The compiler also checks that only the dial, its keys, a long turn and a run can sound a note or save a best.
 
 ## What's only tested
-`stet test` checks the rest, in about five minutes, and needs Chromium.
+`stet test` checks the rest. It takes several minutes, and needs Chromium.
 
 - **The safes.** All 5,012 match a digest of what was first published, and the page's own JavaScript is checked against five of them. Each opens at par, a plain search finds no better way, and none can be jammed.
 - **Hints** open the safe in the changes that they promise. The solver, slips and the plan's readings are compared with plain models on random inputs.
